@@ -1,0 +1,99 @@
+// A group whose messages are delivered by hand.
+type Group { nodes: List<Raft<Int>>, in_flight: List<Message<Int>> = [] }
+
+fn Group.new(size: Size, seed: Int = 1) -> Group {
+  Group { nodes: List.filled_by(size, me => Raft<Int>.new(me, size, random.stream(seed, me))) }
+}
+
+fn Group.collect(edit self) {
+  for edit node in @nodes { @in_flight.append(node.take_messages()) }
+}
+
+// Delivers messages among these nodes until there are no more. The others are lost.
+fn Group.exchange(edit self, among: [Peer]) {
+  @collect()
+  while not @in_flight.is_empty() {
+    message = @in_flight.remove(0)
+    if among.has(message.from) and among.has(message.to) { @nodes[message.to].receive(message) }
+    @collect()
+  }
+}
+
+fn Group.run(edit self, among: [Peer], ticks: Int = 100) {
+  for _ in 0..ticks {
+    for peer in among {
+      @nodes[peer].tick()
+      @exchange(among)
+    }
+  }
+}
+
+fn Raft.durable_records<R: Copy>(self) -> List<R> {
+  @log[..@durable].filter_map(entry => entry.record)
+}
+
+test "a record is durable once a majority has it" {
+  var group = Group(5)
+  group.nodes[0].propose(7)
+  group.run([0, 1], ticks: 2)
+  expect group.nodes[0].durable_records() == []
+  group.run([0, 1, 2], ticks: 2)
+  expect group.nodes[0].durable_records() == [7] and group.nodes[2].durable_records() == [7]
+}
+
+test "a lone replica needs nobody, and leads again after a restart" {
+  var group = Group(1)
+  group.nodes[0].propose(7)
+  expect group.nodes[0].durable_records() == [7]
+  group.nodes[0].restart()
+  expect not group.nodes[0].is_serving()
+  group.run([0])
+  expect group.nodes[0].is_serving() and group.nodes[0].durable_records() == [7]
+}
+
+test "a new leader keeps what was durable, and overwrites what the old one kept to itself" {
+  var group = Group(3)
+  group.nodes[0].propose(7)
+  group.exchange([0, 1])
+  group.nodes[0].propose(8)
+  group.run([1, 2])
+  expect group.nodes[1].is_serving()
+  group.nodes[1].propose(9)
+  group.run([0, 1, 2])
+  for node in group.nodes { expect node.durable_records() == [7, 9] }
+  expect not group.nodes[0].is_serving()
+}
+
+test "whatever is lost, repeated or restarted, durable records never change" (seed: Int) {
+  var rng = random.new(seed)
+  size = rng.between(2, 5)
+  var group = Group(size, seed), agreed = List<Int>(), leaders = Map<Term, Peer>()
+  for step in 0..1500 {
+    peer = rng.below(size)
+    match rng.below(40) {
+      0 => group.nodes[peer].restart()
+      1..=12 => group.nodes[peer].tick()
+      13..=15 => if group.nodes[peer].is_serving() { group.nodes[peer].propose(step) }
+      else => if not group.in_flight.is_empty() {
+        at = rng.below(group.in_flight.size)
+        message = if rng.chance(0.1) { group.in_flight[at] } else { group.in_flight.remove(at) }
+        if rng.chance(0.8) { group.nodes[message.to].receive(message) }
+      }
+    }
+
+    group.collect()
+    for me, node in group.nodes {
+      records = node.durable_records()
+      if records.size > agreed.size { agreed.extend(records[agreed.size..]) }
+      expect records[..] == agreed[..records.size]
+      if node.is_serving() { expect leaders.get_or_insert(node.term, me) == me }
+    }
+  }
+
+  group.run(List.filled_by(size, peer => Size(peer)))
+  expect group.nodes.count(node => node.is_serving()) == 1
+  for node in group.nodes {
+    expect node.log == group.nodes[0].log and node.durable == node.log.size
+    expect node.durable_records()[..agreed.size] == agreed[..]
+  }
+}
