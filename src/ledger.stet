@@ -36,6 +36,10 @@ pub fn Ledger.is_doomed(self, part: Part) -> Bool {
   part.leans_on.any(writer => @outcome(writer) == :aborted)
 }
 
+pub fn Ledger.aborted_writer(self, part: Part) -> TxnId? {
+  part.leans_on.first_where(writer => @outcome(writer) == :aborted)
+}
+
 // Exposes the part's changes to later transactions.
 pub fn Ledger.prepare(edit self, take part: Part) {
   require @outcome(part.id) is none and not @is_pending(part.id)

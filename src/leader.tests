@@ -1,0 +1,104 @@
+import ./helpers { part, txn }
+import ./transactions { Reading }
+
+const term: Term = 2
+
+fn stocked() -> Ledger { Ledger(Map.of_pairs([(0, 10), (1, 20)])) }
+
+fn Leader.hear(edit self, message: ToShard) -> ignorable Effects {
+  var out = Effects {}
+  @receive(message, edit out)
+  out
+}
+
+fn Leader.replicate(edit self, record: Record) -> ignorable Effects {
+  var out = Effects {}
+  @note_durable(record, edit out)
+  out
+}
+
+// Locks and prepares a part, and returns its record, which isn't durable yet.
+fn Leader.run(edit self, part: Part) -> ignorable Record {
+  @hear(:lock(Lock { id: part.id, materials: part.changes.keys() }))
+  @hear(:prepare(Frozen.of(part), term)).records[0]
+}
+
+fn reply(crew: Size, outcome: Outcome) -> Message { :to_crew(crew, :decided(txn(crew), outcome)) }
+
+fn grant(crew: Size, reading: Reading) -> Message {
+  :to_crew(crew, :granted(Grant { id: txn(crew), shard: 0, term, readings: [reading] }))
+}
+
+test "a leaning leader shows a result that's still being replicated" {
+  var leader = Leader(0, term, :leaning, stocked())
+  leader.run(part(1, [(0, -3)]))
+  expect leader.hear(:lock(Lock { id: txn(2), materials: [0] })).messages
+    == [grant(2, Reading { material: 0, count: 7, writer: txn(1) })]
+}
+
+test "a waiting leader hides it until it commits" {
+  var leader = Leader(0, term, :waiting, stocked())
+  first = leader.run(part(1, [(0, -3)]))
+  expect leader.hear(:lock(Lock { id: txn(2), materials: [0] })).messages == []
+  expect leader.replicate(first).messages
+    == [reply(1, :committed), grant(2, Reading { material: 0, count: 7 })]
+}
+
+test "a durable transaction's reply waits for the one that it leans on" {
+  var leader = Leader(0, term, :leaning, stocked())
+  first = leader.run(part(1, [(0, -3)], shards: [0, 1]))
+  second = leader.run(part(2, [(0, -4)], leans_on: [1]))
+  expect leader.replicate(first).messages == [:to_shard(1, :yes(txn(1), 0))]
+  expect leader.replicate(second).messages == []
+  expect leader.hear(:yes(txn(1), 1)).messages == [reply(1, :committed), reply(2, :committed)]
+  expect leader.is_idle() and leader.ledger.count(0) == 3
+}
+
+test "an abort on another shard spreads to the dependents' shards, and spares the rest" {
+  var leader = Leader(0, term, :leaning, stocked())
+  leader.run(part(1, [(0, -3)], shards: [0, 1]))
+  leader.run(part(2, [(0, -4)], leans_on: [1], shards: [0, 2]))
+  unrelated = leader.run(part(3, [(1, -5)]))
+  expect leader.hear(:decided(txn(1), :aborted)).messages
+    == [reply(1, :aborted), :to_shard(2, :decided(txn(2), :aborted)), reply(2, :aborted)]
+  expect leader.replicate(unrelated).messages == [reply(3, :committed)]
+}
+
+test "a transaction whose reading was undone while it held the lock is aborted at once" {
+  var leader = Leader(0, term, :leaning, stocked())
+  leader.run(part(1, [(0, -3)], shards: [0, 1]))
+  leader.hear(:lock(Lock { id: txn(2), materials: [0] }))
+  leader.hear(:decided(txn(1), :aborted))
+  expect leader.hear(:prepare(Frozen.of(part(2, [(0, -4)], leans_on: [1])), term)).messages
+    == [reply(2, :aborted)]
+  expect leader.is_idle()
+}
+
+test "an earlier leader's grant is refused, but nobody is told until that's durable" {
+  var leader = Leader(0, term, :leaning, stocked())
+  stale: ToShard = :prepare(Frozen.of(part(1, [(0, -3)], shards: [0, 1])), term - 1)
+  leader.hear(:lock(Lock { id: txn(1), materials: [0] }))  // a late copy of the request
+  expect leader.hear(stale) == Effects { records: [:abort(txn(1))] }
+  expect leader.hear(stale) == Effects {} and leader.hear(:yes(txn(1), 1)) == Effects {}
+  expect leader.replicate(:abort(txn(1))).messages
+    == [:to_shard(1, :decided(txn(1), :aborted)), reply(1, :aborted)]
+}
+
+test "a vote for an unknown transaction gets it refused, unless it still holds its lock" {
+  var leader = Leader(0, term, :leaning, stocked())
+  leader.hear(:lock(Lock { id: txn(1), materials: [0] }))
+  expect leader.hear(:yes(txn(1), 1)).records == []
+  expect leader.hear(:yes(txn(2), 1)).records == [:abort(txn(2))]
+}
+
+test "a new leader votes again for what it inherited, and answers repeats once it knows" {
+  var ledger = stocked(), out = Effects {}
+  inherited = Frozen.of(part(1, [(0, -3)], shards: [0, 1, 2]))
+  ledger.prepare(inherited)
+  var leader = Leader(0, term, :leaning, ledger)
+  leader.tick(edit out)
+  expect out.messages.has(:to_shard(1, :yes(txn(1), 0)))
+  expect leader.hear(:decided(txn(1), :committed)).messages == [reply(1, :committed)]
+  expect leader.hear(:prepare(inherited, term - 1)).messages == [reply(1, :committed)]
+  expect leader.hear(:yes(txn(1), 2)).messages == [:to_shard(2, :decided(txn(1), :committed))]
+}

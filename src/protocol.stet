@@ -1,0 +1,37 @@
+// What crews and shards say to each other. Any message may be lost, late or repeated.
+//
+// A crew locks and reads on each of its shards in turn, and then sends each its part to prepare.
+// A shard votes yes once its part is durable and all that the part read from has committed. The
+// transaction has committed when every shard has voted yes. That can be worked out again from the
+// shards' logs, so there's no coordinator, and an outcome can be told before it's replicated.
+import ./locks { Lock }
+import ./raft { Term }
+import ./transactions { Outcome, Part, Reading, Shard, TxnId }
+
+pub type ToShard =
+  | lock(Lock)
+  | prepare(Frozen<Part>, granted_in: Term)
+  | release(TxnId)  // The crew has no use for this grant.
+  | yes(TxnId, voter: Shard)
+  | decided(TxnId, Outcome)
+
+pub type ToCrew = granted(Grant) | decided(TxnId, Outcome)
+
+pub data Grant { id: TxnId, shard: Shard, term: Term, readings: List<Reading> }
+
+pub type Message = to_shard(Shard, ToShard) | to_crew(Size, ToCrew)
+
+// What a shard replicates. An abort's cascade isn't recorded, since each replica works it out.
+pub type Record = prepare(Frozen<Part>) | commit(TxnId) | abort(TxnId)
+
+// What a replica has just done. Only the simulator listens, and the protocol doesn't depend on it.
+pub type Event =
+  | granted(TxnId)
+  | prepared(Frozen<Part>)
+  | stored(TxnId)  // Its part has become durable.
+  | voted(TxnId)
+  | committed(TxnId)
+  | aborted(TxnId, Cause)
+  | elected(Term)
+
+pub type Cause = lock_lost | leaned_on(TxnId) | other_shard
