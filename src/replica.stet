@@ -1,0 +1,94 @@
+// One node of a shard: a copy of the log, the ledger that it adds up to, and sometimes a leader.
+import random
+import ./leader { Effects, Leader, Mode }
+import ./ledger { Ledger }
+import ./protocol { Event, Message, Record, ToShard }
+import ./raft { Peer, Raft }
+import ./transactions { Shard }
+
+pub type Replication = raft.Message<Record>
+
+pub data Output { messages: List<Message>, replication: List<Replication>, events: List<Event> }
+
+pub type Replica {
+  shard: Shard,
+  mode: Mode,
+  raft: Raft<Record>,
+  pub readonly ledger: Ledger,  // the first `applied` entries of the log, which are durable
+  applied: Size = 0,
+  leader: Leader?,
+}
+
+pub data Seat { shard: Shard, peer: Peer, group_size: Size } where peer < group_size
+
+pub fn Replica.new(seat: Seat, mode: Mode, take ledger: Ledger, take rng: random.Rng) -> Replica {
+  log = Raft<Record>.new(seat.peer, seat.group_size, rng)
+  leader: Leader? = if log.is_serving() { Leader(seat.shard, log.term, mode, ledger) } else { none }
+  Replica { shard: seat.shard, mode, raft: log, ledger, leader }
+}
+
+// Crews and other shards send to every replica, and only one that leads takes any notice.
+pub fn Replica.receive(edit self, message: ToShard) -> Output {
+  var effects = Effects {}
+  if edit @leader is some(leader) { leader.receive(message, edit effects) }
+  @finish_step(effects)
+}
+
+pub fn Replica.receive_replication(edit self, message: Replication) -> Output {
+  @raft.receive(message)
+  @finish_step(Effects {})
+}
+
+pub fn Replica.tick(edit self) -> Output {
+  var effects = Effects {}
+  @raft.tick()
+  if edit @leader is some(leader) { leader.tick(edit effects) }
+  @finish_step(effects)
+}
+
+// Loses all that isn't on disk.
+pub fn Replica.crash(edit self) {
+  @raft.restart()
+  @leader = none
+}
+
+pub fn Replica.is_leader(self) -> Bool { @leader is not none }
+
+// Whether it has nothing left to do, and has applied all that `leader` has logged.
+pub fn Replica.is_at_rest_with(self, leader: Replica) -> Bool {
+  is_busy = @leader is some(own) and not own.is_idle()
+  not is_busy and @raft.term == leader.raft.term and @applied == leader.raft.log.size
+}
+
+// Logs the leader's records, and applies what has become durable. Each can lead to more of the
+// other, since a lone replica's records are durable at once.
+fn Replica.finish_step(edit self, take effects: Effects) -> Output {
+  if not @raft.is_serving() { @leader = none }
+
+  loop {
+    for record in take replace(edit effects.records, []) { @raft.propose(record) }
+    if @applied == @raft.durable { break }
+    if @raft.log[@applied].record is some(record) { @apply(record, edit effects) }
+    @applied += 1
+  }
+
+  if @raft.is_serving() and @leader is none {
+    @leader = Leader(@shard, @raft.term, @mode, @ledger)
+    effects.events.push(:elected(@raft.term))
+  }
+
+  Output { messages: effects.messages, replication: @raft.take_messages(), events: effects.events }
+}
+
+fn Replica.apply(edit self, record: Record, edit effects: Effects) {
+  match record {
+    :prepare(part) => {
+      @ledger.prepare(part)
+      effects.events.push(:stored(part.id))
+    }
+    :commit(id) => @ledger.commit(id)
+    :abort(id) => @ledger.abort(id)
+  }
+
+  if edit @leader is some(leader) { leader.note_durable(record, edit effects) }
+}
