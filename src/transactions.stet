@@ -28,3 +28,9 @@ pub data Part {
 }
 
 pub fn Part.change_to(self, material: Material) -> Int { @changes.get(material) else 0 }
+
+pub fn shard_of(material: Material, shard_count: Size) -> Shard {
+  require shard_count > 0
+
+  material % shard_count
+}

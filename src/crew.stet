@@ -1,0 +1,108 @@
+// The rules that a crew follows. It does its jobs one at a time, each as a transaction, and starts
+// a job again as a new transaction if that's aborted.
+import ./locks { Lock }
+import ./protocol { Grant, Message, ToCrew }
+import ./transactions { Changes, Material, Outcome, Part, Shard, TxnId, shard_of }
+
+// A transaction as it was sent to be prepared. One that found too little stock changes nothing,
+// but still has to commit, since the shortage may come from work that's then undone.
+pub data Submission { id: TxnId, job: Size, grants: List<Grant>, changes: Changes }
+
+// What a crew has just done. Only the simulator listens.
+pub type Event = submitted(Submission) | heard(TxnId, Outcome)
+
+pub data Output { messages: List<Message> = [], event: Event? = none }
+
+pub type Crew {
+  number: Size,
+  shard_count: Size,
+  jobs: List<Changes>,
+  jobs_done: Size = 0,
+  serial: Size = 1,
+  grants: List<Grant> = [],  // from the first shards of the route
+  has_sent_this_tick: Bool = false,
+}
+
+pub fn Crew.new(number: Size, shard_count: Size, take jobs: List<Changes>) -> Crew {
+  require jobs.all(job => not job.is_empty())
+
+  Crew { number, shard_count, jobs }
+}
+
+pub fn Crew.is_done(self) -> Bool { @jobs_done == @jobs.size }
+
+// Sends the current request again if it has gone a whole tick without an answer. The first tick
+// starts the first job.
+pub fn Crew.tick(edit self) -> Output {
+  if replace(edit @has_sent_this_tick, false) { return Output {} }
+  Output { messages: @requests() }
+}
+
+pub fn Crew.receive(edit self, message: ToCrew) -> Output {
+  match message {
+    :granted(grant) => @take_grant(grant)
+    :decided(id, outcome) => @take_outcome(id, outcome)
+  }
+}
+
+fn Crew.id(self) -> TxnId { TxnId { crew: @number, serial: @serial } }
+
+fn Crew.take_grant(edit self, grant: Grant) -> Output {
+  // A late copy of a request can win a lock after its transaction is over.
+  if grant.id != @id() {
+    return Output { messages: [:to_shard(grant.shard, :release(grant.id))] }
+  }
+
+  route = @route()
+  if route.get(@grants.size) != grant.shard { return Output {} }
+  @grants.push(grant)
+  @has_sent_this_tick = true
+  if @grants.size < route.size { return Output { messages: @requests() } }
+
+  submission = Submission { id: @id(), job: @jobs_done, grants: @grants, changes: @changes() }
+  Output { messages: @requests(), event: :submitted(submission) }
+}
+
+fn Crew.take_outcome(edit self, id: TxnId, outcome: Outcome) -> Output {
+  if id != @id() { return Output {} }
+  if outcome == :committed { @jobs_done += 1 }
+  @serial += 1
+  @grants.clear()
+  @has_sent_this_tick = true
+  Output { messages: @requests(), event: :heard(id, outcome) }
+}
+
+// The current job's shards. Every crew locks in ascending order, so they can't deadlock.
+fn Crew.route(self) -> List<Shard> {
+  shards = Set.of(@jobs[@jobs_done].keys().map(material => shard_of(material, @shard_count)))
+  shards.keys().sorted()
+}
+
+fn Crew.is_on(self, material: Material, shard: Shard) -> Bool {
+  shard_of(material, @shard_count) == shard
+}
+
+// What it's waiting to have answered: the next lock, or else all of its parts.
+fn Crew.requests(self) -> List<Message> {
+  if @is_done() { return [] }
+  if @route().get(@grants.size) is some(shard) {
+    materials = @jobs[@jobs_done].keys().filter(material => @is_on(material, shard))
+    return [:to_shard(shard, :lock(Lock { id: @id(), materials }))]
+  }
+
+  @grants.map(grant => Message.to_shard(grant.shard, :prepare(Frozen.of(@part(grant)), grant.term)))
+}
+
+// The whole job if there's stock for it, and otherwise nothing.
+fn Crew.changes(self) -> Changes {
+  job = @jobs[@jobs_done]
+  readings = @grants.flat_map(grant => grant.readings)
+  if readings.all(reading => reading.count + job[reading.material] >= 0) { job } else { Map() }
+}
+
+fn Crew.part(self, grant: Grant) -> Part {
+  var changes = @changes()
+  changes.retain((material, _) => @is_on(material, grant.shard))
+  leans_on = Set.of(grant.readings.filter_map(reading => reading.writer)).keys()
+  Part { id: @id(), shards: @route(), leans_on, changes }
+}

@@ -1,0 +1,64 @@
+import ./helpers { part, txn }
+import ./transactions { Reading }
+
+// Crew 1, whose one job takes 4 of material 3 on shard 1, and adds 2 of material 0 on shard 0.
+fn fitter() -> Crew { Crew(1, 2, [Map.of_pairs([(3, -4), (0, 2)])]) }
+
+fn lock(shard: Shard, material: Material, serial: Size = 1) -> Message {
+  :to_shard(shard, :lock(Lock { id: TxnId { crew: 1, serial }, materials: [material] }))
+}
+
+fn granted(shard: Shard, reading: Reading) -> ToCrew {
+  :granted(Grant { id: txn(1), shard, term: 5 + shard, readings: [reading] })
+}
+
+fn prepare(shard: Shard, changes: [(Material, Int)], leans_on: [Size] = []) -> Message {
+  :to_shard(shard, :prepare(Frozen.of(part(1, changes, leans_on, shards: [0, 1])), 5 + shard))
+}
+
+// Grants both locks, where crew 7 has left this much of material 3.
+fn Crew.read_count(edit self, count: Int) -> ignorable List<Message> {
+  _ = @receive(granted(0, Reading { material: 0, count: 0 }))
+  @receive(granted(1, Reading { material: 3, count, writer: txn(7) })).messages
+}
+
+test "a crew locks its shards in order, and ignores a repeated grant" {
+  var crew = fitter()
+  expect crew.tick().messages == [lock(0, 0)]
+  first = granted(0, Reading { material: 0, count: 0 })
+  expect crew.receive(first).messages == [lock(1, 3)]
+  expect crew.receive(first).messages == []
+}
+
+test "each part inherits the writers that were read on its shard" {
+  var crew = fitter()
+  expect crew.read_count(4) == [prepare(0, [(0, 2)]), prepare(1, [(3, -4)], leans_on: [7])]
+}
+
+test "with too little stock it changes nothing, but still leans on what it read" {
+  var crew = fitter()
+  expect crew.read_count(3) == [prepare(0, []), prepare(1, [], leans_on: [7])]
+}
+
+test "an unanswered request is repeated after a whole tick" {
+  var crew = fitter()
+  sent = crew.read_count(4)
+  expect crew.tick().messages == []
+  expect crew.tick().messages == sent
+}
+
+test "an aborted job starts again, and the old transaction's messages don't disturb it" {
+  var crew = fitter()
+  crew.read_count(4)
+  expect crew.receive(:decided(txn(1), :aborted)).messages == [lock(0, 0, serial: 2)]
+  expect crew.receive(:decided(txn(1), :aborted)) == Output {}
+  expect crew.receive(granted(0, Reading { material: 0, count: 0 })).messages
+    == [:to_shard(0, :release(txn(1)))]
+}
+
+test "a committed job is done once" {
+  var crew = fitter()
+  crew.read_count(4)
+  expect crew.receive(:decided(txn(1), :committed)) == Output { event: :heard(txn(1), :committed) }
+  expect crew.receive(:decided(txn(1), :committed)) == Output {} and crew.is_done()
+}
