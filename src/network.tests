@@ -1,0 +1,31 @@
+const clear = Conditions { hop: 1ms, replication: 10ms }
+
+// Sends the numbers below 1000 at once, and returns them as they arrive, with the time.
+fn arrivals(conditions: Conditions, link: Link) -> List<(Int, Duration)> {
+  var network = Network<Int>.new(conditions, random.new(1)), arrived = List<(Int, Duration)>()
+  for number in 0..1000 { network.send(link, number) }
+  while network.next() is some(number) { arrived.push((number, network.now)) }
+  arrived
+}
+
+test "replication keeps its order" {
+  expect arrivals(clear, :replication) == List.filled_by(1000, number => (Int(number), 10ms))
+}
+
+test "hops overtake each other, but the clock never goes back" {
+  arrived = arrivals(clear, :hop)
+  expect arrived.size == 1000 and arrived.all(((_, time)) => 500us <= time <= 1500us)
+  expect not arrived.map(((number, _)) => number).is_sorted()
+  expect arrived.map(((_, time)) => time).is_sorted()
+}
+
+test "messages are lost and repeated as often as asked" {
+  expect 750 < arrivals(Conditions { ..clear, loss: 20 }, :hop).size < 850
+  expect arrivals(Conditions { ..clear, loss: 100 }, :hop).is_empty()
+  expect arrivals(Conditions { ..clear, repeats: 100 }, :hop).size == 2000
+}
+
+test "a tick outlasts any round trip" (hop: Delay, replication: Delay) {
+  tick = Conditions { hop, replication }.tick()
+  expect tick >= replication * 2 and tick >= (hop / 2 + hop) * 2
+}

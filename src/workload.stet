@@ -1,0 +1,38 @@
+// The firm's starting stock, and the jobs that its crews have to do.
+import random
+import ./transactions { Changes, Material }
+
+pub data Workload {
+  stock: List<Int>,           // the starting count of each material
+  jobs: List<List<Changes>>,  // each crew's jobs, in order
+}
+
+pub fn Workload.job_count(self) -> Int { @jobs.sum(jobs => jobs.size) }
+
+pub data Firm { crews: Size, jobs_per_crew: Size, materials: Size, stock: Size } where materials > 0
+
+const max_materials_per_job = 3
+
+pub fn generate(firm: Firm, take rng: random.Rng) -> Workload {
+  jobs = List.filled_by(firm.crews, _ => {
+    List.filled_by(firm.jobs_per_crew, _ => random_job(firm.materials, edit rng))
+  })
+
+  Workload { stock: List.filled(firm.materials, Int(firm.stock)), jobs }
+}
+
+// One job in four is a delivery, which on average replaces what the other three take.
+fn random_job(materials: Size, edit rng: random.Rng) -> Changes {
+  is_delivery = rng.below(4) == 0
+  size = rng.between(1, min(materials, max_materials_per_job))
+  var job = Map<Material, Int>()
+  while job.size < size {
+    job[rng.below(materials)] = if is_delivery { rng.between(1, 17) } else { -rng.between(1, 5) }
+  }
+
+  job
+}
+
+const names: List<Text> = ["shelves", "brackets", "panels", "rails", "hinges", "lights"]
+
+pub fn material_name(material: Material) -> Text { names.get(material) else "material {material}" }
