@@ -1,0 +1,55 @@
+// What an observer of every node saw in one run. The audit and the report are made from it.
+import ./crew { Submission }
+import ./raft { Term }
+import ./transactions { Outcome, Shard, TxnId }
+
+// A position in the order of everything that was seen. Unlike a time, it has no ties.
+pub type Step = Size
+
+// What a shard told a crew, as it was sent.
+pub data Reply { outcome: Outcome, step: Step }
+
+pub data Attempt {
+  submission: Submission,
+  stored: Map<Shard, Step> = Map(),  // when each part became durable
+  replies: List<Reply> = [],
+}
+
+pub fn Attempt.outcome(self) -> Outcome? { @replies.first()?.outcome }
+
+// The undecided transactions that it read from.
+pub fn Attempt.writers(self) -> List<TxnId> {
+  @submission.grants.flat_map(grant => grant.readings.filter_map(reading => reading.writer))
+}
+
+pub data Election { shard: Shard, term: Term, step: Step }
+
+pub data History {
+  attempts: Map<TxnId, Attempt> = Map(),  // in the order that they were submitted
+  elections: List<Election> = [],
+  steps: Step = 0,
+}
+
+pub fn History.note_submitted(edit self, take submission: Submission) {
+  @attempts[submission.id] = Attempt { submission }
+}
+
+pub fn History.note_stored(edit self, id: TxnId, shard: Shard) {
+  step = @next_step()
+  _ = @attempts[id].stored.get_or_insert(shard, step)
+}
+
+pub fn History.note_reply(edit self, id: TxnId, outcome: Outcome) {
+  step = @next_step()
+  @attempts[id].replies.push(Reply { outcome, step })
+}
+
+pub fn History.note_elected(edit self, shard: Shard, term: Term) {
+  step = @next_step()
+  @elections.push(Election { shard, term, step })
+}
+
+fn History.next_step(edit self) -> Step {
+  @steps += 1
+  @steps
+}

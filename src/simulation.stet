@@ -1,0 +1,157 @@
+// Runs the crews and the replicas on a simulated network, until every job is done.
+import random
+import ./crew { Crew }
+import ./history { History }
+import ./leader { Mode }
+import ./ledger { Ledger }
+import ./network { Conditions, Network }
+import ./protocol { Event, Message }
+import ./raft { Peer }
+import ./replica { Replica, Replication, Seat }
+import ./transactions { Material, Shard, shard_of }
+import ./workload { Workload }
+
+pub data Setup {
+  seed: Int,
+  shards: Size,
+  replicas: Size,
+  conditions: Conditions,
+  workload: Workload,
+} where shards > 0 and replicas > 0
+
+pub data Run {
+  history: History,
+  duration: Duration,           // until the last crew heard its last reply
+  ledgers: List<List<Ledger>>,  // by shard, and then by replica
+}
+
+// No job was finished for so long that the run was given up.
+pub data Stalled { mode: Mode, jobs_done: Size, time: Duration }
+
+const stall_ticks = 10_000
+
+type Node { shard: Shard, peer: Peer }
+
+type Happening =
+  | message(Message)
+  | replication(Shard, Replication)
+  | crew_tick(Size)
+  | replica_tick(Node)
+
+type World {
+  tick: Duration,
+  network: Network<Happening>,
+  crews: List<Crew>,
+  shards: List<List<Replica>>,
+  history: History = History {},
+  jobs_done: Size = 0,
+  last_job_at: Duration = 0s,
+}
+
+pub fn run(setup: Setup, mode: Mode) -> Run {
+  var world = World(setup, mode)
+  job_count = setup.workload.job_count()
+  while world.jobs_done < job_count or not world.is_at_rest() {
+    if world.network.now - world.last_job_at > world.tick * stall_ticks {
+      fail Stalled { mode, jobs_done: world.jobs_done, time: world.network.now }
+    }
+
+    world.step()
+  }
+
+  ledgers = world.shards.map(replicas => replicas.map(replica => replica.ledger))
+  Run { history: take world.history, duration: world.last_job_at, ledgers }
+}
+
+fn World.new(setup: Setup, mode: Mode) -> World {
+  var seeds = random.new(setup.seed)
+  var network = Network<Happening>.new(setup.conditions, random.new(seeds.next()))
+  tick = setup.conditions.tick()
+
+  var crews = List<Crew>()
+  for number, jobs in setup.workload.jobs {
+    crews.push(Crew(number, setup.shards, jobs))
+    network.schedule(0s, :crew_tick(number))
+  }
+
+  var shards = List<List<Replica>>()
+  for shard in 0..setup.shards {
+    ledger = Ledger(starting_counts(setup, shard))
+    shards.push([])
+    for peer in 0..setup.replicas {
+      seat = Seat { shard, peer, group_size: setup.replicas }
+      shards[shard].push(Replica(seat, mode, ledger, random.new(seeds.next())))
+      phase = network.up_to(tick)
+      network.schedule(phase, :replica_tick(Node { shard, peer }))
+    }
+  }
+
+  World { tick, network, crews, shards }
+}
+
+fn starting_counts(setup: Setup, shard: Shard) -> Map<Material, Int> {
+  var counts = Map<Material, Int>()
+  for material, count in setup.workload.stock {
+    if shard_of(material, setup.shards) == shard { counts[material] = count }
+  }
+
+  counts
+}
+
+// Whether every shard has a leader with nothing to do, and every replica has caught up with it.
+fn World.is_at_rest(self) -> Bool {
+  @shards.all(replicas => {
+    leader = replicas.first_where(replica => replica.is_leader()) else return false
+    replicas.all(replica => replica.is_at_rest_with(leader))
+  })
+}
+
+fn World.step(edit self) {
+  match @network.next() else panic("every replica always has a tick due") {
+    :message(:to_crew(number, message)) => @handle_crew_output(@crews[number].receive(message))
+    :message(:to_shard(shard, message)) => for peer in 0..@shards[shard].size {
+      @step_replica(Node { shard, peer }, replica => replica.receive(message))
+    }
+    :replication(shard, message) => {
+      node = Node { shard, peer: message.to }
+      @step_replica(node, replica => replica.receive_replication(message))
+    }
+    :crew_tick(number) => {
+      @handle_crew_output(@crews[number].tick())
+      if not @crews[number].is_done() { @network.schedule(@tick, :crew_tick(number)) }
+    }
+    :replica_tick(node) => {
+      @step_replica(node, replica => replica.tick())
+      @network.schedule(@tick, :replica_tick(node))
+    }
+  }
+}
+
+fn World.handle_crew_output(edit self, take output: crew.Output) {
+  for message in take output.messages { @network.send(:hop, :message(message)) }
+  match output.event else return {
+    :submitted(submission) => @history.note_submitted(submission)
+    :heard(_, outcome) => if outcome == :committed {
+      @jobs_done += 1
+      @last_job_at = @network.now
+    }
+  }
+}
+
+fn World.step_replica(edit self, node: Node, act: fn(edit Replica) -> replica.Output) {
+  output = act(edit @shards[node.shard][node.peer])
+  for event in output.events { @observe(node, event) }
+  for message in take output.messages {
+    if message is :to_crew(_, :decided(id, outcome)) { @history.note_reply(id, outcome) }
+    @network.send(:hop, :message(message))
+  }
+
+  for message in take output.replication {
+    @network.send(:replication, :replication(node.shard, message))
+  }
+}
+
+fn World.observe(edit self, node: Node, event: Event) {
+  if event is :stored(id) { @history.note_stored(id, node.shard) }
+  if event is :elected(term) { @history.note_elected(node.shard, term) }
+}
