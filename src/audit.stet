@@ -1,0 +1,118 @@
+// Checks a finished run against the rules in NOTES.md. It's written from those rules, and shares no
+// logic with the nodes.
+import ./history { Attempt, History, Step }
+import ./simulation { Run }
+import ./transactions { Changes, Material, TxnId }
+import ./workload { Workload }
+
+pub type Violation =
+  | no_single_answer(TxnId)
+  | reported_early(TxnId)
+  | survived_abort(TxnId)
+  | aborted_without_cause(TxnId)
+  | wrong_reading(TxnId)
+  | wrong_changes(TxnId)
+  | jobs_not_done_once(crew: Size)
+  | wrong_final_count(Material)
+
+pub Violation is Shown {
+  fn text(self) -> Text {
+    match self {
+      :no_single_answer(id) => "{id} got no answer, or two that differ"
+      :reported_early(id) => "{id} was reported committed before it and all it read were durable"
+      :survived_abort(id) => "{id} committed, though it read from a transaction that aborted"
+      :aborted_without_cause(id) => "{id} aborted, though its leaders and all it read were sound"
+      :wrong_reading(id) => "{id} committed on counts that no serial order gives"
+      :wrong_changes(id) => "{id} didn't make the changes that its job and the stock call for"
+      :jobs_not_done_once(crew) => "crew {crew} didn't do each of its jobs exactly once"
+      :wrong_final_count(material) => "a replica's final count of material {material} is wrong"
+    }
+  }
+}
+
+pub fn check(workload: Workload, run: Run) {
+  for _, attempt in run.history.attempts { check_outcome(run.history, attempt) }
+  counts = replay(workload, run.history)
+  for material, count in counts {
+    ledgers = run.ledgers[material % run.ledgers.size]
+    if ledgers.any(ledger => ledger.count(material) != count) {
+      fail Violation.wrong_final_count(material)
+    }
+  }
+}
+
+fn check_outcome(history: History, attempt: Attempt) {
+  id = attempt.submission.id
+  first = attempt.replies.first() else fail Violation.no_single_answer(id)
+  if attempt.replies.any(reply => reply.outcome != first.outcome) {
+    fail Violation.no_single_answer(id)
+  }
+
+  has_read_abort = attempt.writers().any(writer => history.attempts[writer].outcome() == :aborted)
+  match first.outcome {
+    :committed => if has_read_abort { fail Violation.survived_abort(id) }
+    :aborted => if not has_read_abort and not has_lost_leader(history, attempt, first.step) {
+      fail Violation.aborted_without_cause(id)
+    }
+  }
+}
+
+// Whether a leader that granted it a lock had been replaced by this step.
+fn has_lost_leader(history: History, attempt: Attempt, step: Step) -> Bool {
+  attempt.submission.grants.any(grant => history.elections.any(election => {
+    election.shard == grant.shard and election.term > grant.term and election.step < step
+  }))
+}
+
+// Runs the committed transactions one at a time, and returns the final counts. Each was submitted
+// while it held all its locks, so that order has to explain every reading. What each one read from
+// is worked out afresh, in case a leader failed to name a writer.
+fn replay(workload: Workload, history: History) -> List<Int> {
+  var counts = workload.stock, jobs_done = List.filled(workload.jobs.size, 0)
+  var safe_since = List.filled(counts.size, Step(0))  // when no failure could undo each count
+  for id, attempt in history.attempts {
+    if attempt.outcome() != :committed { continue }
+    submission = attempt.submission
+    if submission.job != jobs_done[id.crew] { fail Violation.jobs_not_done_once(id.crew) }
+    jobs_done[id.crew] += 1
+
+    job = workload.jobs[id.crew][submission.job]
+    check_work(attempt, job, counts)
+
+    var safe_step = durable_step(attempt) else fail Violation.reported_early(id)
+    for material, _ in job { safe_step = max(safe_step, safe_since[material]) }
+    if attempt.replies[0].step < safe_step { fail Violation.reported_early(id) }
+
+    for material, amount in submission.changes {
+      counts[material] += amount
+      safe_since[material] = safe_step
+    }
+  }
+
+  for crew, jobs in workload.jobs {
+    if jobs_done[crew] != jobs.size { fail Violation.jobs_not_done_once(crew) }
+  }
+
+  counts
+}
+
+// It must have read these counts, and done its whole job unless that would overdraw one.
+fn check_work(attempt: Attempt, job: Changes, counts: [Int]) {
+  submission = attempt.submission
+  readings = submission.grants.flat_map(grant => grant.readings)
+  seen = Map.of(readings, reading => (reading.material, reading.count))
+  if job.any((material, _) => seen.get(material) != counts[material]) {
+    fail Violation.wrong_reading(submission.id)
+  }
+
+  would_overdraw = job.any((material, amount) => -amount > counts[material])
+  is_right = if would_overdraw { submission.changes.is_empty() } else { submission.changes == job }
+  if not is_right { fail Violation.wrong_changes(submission.id) }
+}
+
+// When its last part became durable, if they all did.
+fn durable_step(attempt: Attempt) -> Step? {
+  var last: Step = 0
+  for grant in attempt.submission.grants { last = max(last, try attempt.stored.get(grant.shard)) }
+  last
+}

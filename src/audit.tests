@@ -1,0 +1,100 @@
+// Each test spoils a sound run in one way, to show that the audit notices.
+import ./history { Election, Reply }
+import ./ledger { Ledger }
+import ./network { Conditions }
+import ./simulation { Setup }
+
+// Two crews each take 4 of the same material, and the second leans on the first.
+fn two_jobs() -> Workload {
+  job: Changes = Map.of_pairs([(0, -4)])
+  Workload { stock: [10], jobs: [[job], [job]] }
+}
+
+data Sample { run: Run, first: TxnId, second: TxnId }
+
+fn sample() -> Sample {
+  conditions = Conditions { hop: 500us, replication: 10ms }
+  setup = Setup { seed: 1, shards: 1, replicas: 3, conditions, workload: two_jobs() }
+  run = simulation.run(setup, :leaning)
+  ids = run.history.attempts.keys()
+  Sample { run, first: ids[0], second: ids[1] }
+}
+
+fn Sample.attempt(self, id: TxnId) -> edit Attempt { @run.history.attempts[id] }
+
+fn Sample.violation(self) -> Violation? {
+  check(two_jobs(), @run) catch violation { return violation }
+  none
+}
+
+test "a sound run passes" {
+  sound = sample()
+  expect sound.attempt(sound.second).writers() == [sound.first]
+  expect sound.violation() is none
+}
+
+test "a reply before the writer was durable, even if the writer wasn't named" {
+  var spoiled = sample()
+  Sample { first, second, .. } = sample()
+  spoiled.attempt(first).stored[0] = 1000
+  spoiled.attempt(first).replies = [Reply { outcome: :committed, step: 1001 }]
+  spoiled.attempt(second).submission.grants[0].readings[0].writer = each(first, none)
+  expect spoiled.violation() == :reported_early(second)
+}
+
+test "a reply for a part that was never durable" {
+  var spoiled = sample()
+  first = spoiled.first
+  spoiled.attempt(first).stored.clear()
+  expect spoiled.violation() == :reported_early(first)
+}
+
+test "an answer that's taken back" {
+  var spoiled = sample()
+  first = spoiled.first
+  spoiled.attempt(first).replies.push(Reply { outcome: :aborted, step: 1000 })
+  expect spoiled.violation() == :no_single_answer(first)
+}
+
+test "an abort needs a cause, and must take its dependents with it" {
+  var spoiled = sample()
+  Sample { first, second, .. } = sample()
+  spoiled.attempt(first).replies = [Reply { outcome: :aborted, step: 1000 }]
+  spoiled.run.history.elections.push(Election { shard: 1, term: 2, step: 999 })
+  expect spoiled.violation() == :aborted_without_cause(first)
+  spoiled.run.history.elections.push(Election { shard: 0, term: 2, step: 999 })
+  expect spoiled.violation() == :survived_abort(second)
+}
+
+test "a stale reading" {
+  var spoiled = sample()
+  second = spoiled.second
+  spoiled.attempt(second).submission.grants[0].readings[0].count = 10
+  expect spoiled.violation() == :wrong_reading(second)
+}
+
+test "a job that's turned down while there's stock for it" {
+  var spoiled = sample()
+  second = spoiled.second
+  spoiled.attempt(second).submission.changes.clear()
+  expect spoiled.violation() == :wrong_changes(second)
+}
+
+test "a job that's skipped or done twice" {
+  var spoiled = sample()
+  second = spoiled.second
+  if each(true, false) {
+    _ = spoiled.run.history.attempts.swap_remove(second)
+  } else {
+    again = spoiled.attempt(second)
+    spoiled.run.history.attempts[TxnId { ..second, serial: 2 }] = again
+  }
+
+  expect spoiled.violation() == :jobs_not_done_once(second.crew)
+}
+
+test "one replica with a wrong count" {
+  var spoiled = sample()
+  spoiled.run.ledgers[0][2] = Ledger(Map.of_pairs([(0, 6)]))
+  expect spoiled.violation() == :wrong_final_count(0)
+}
