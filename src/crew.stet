@@ -2,6 +2,7 @@
 // a job again as a new transaction if that's aborted.
 import ./locks { Lock }
 import ./protocol { Grant, Message, ToCrew }
+import ./raft { Term }
 import ./transactions { Changes, Material, Outcome, Part, Shard, TxnId, shard_of }
 
 // A transaction as it was sent to be prepared. One that found too little stock changes nothing,
@@ -20,6 +21,7 @@ pub type Crew {
   jobs_done: Size = 0,
   serial: Size = 1,
   grants: List<Grant> = [],  // from the first shards of the route
+  newest_terms: Map<Shard, Term> = Map(),
   has_sent_this_tick: Bool = false,
 }
 
@@ -48,6 +50,11 @@ pub fn Crew.receive(edit self, message: ToCrew) -> Output {
 fn Crew.id(self) -> TxnId { TxnId { crew: @number, serial: @serial } }
 
 fn Crew.take_grant(edit self, grant: Grant) -> Output {
+  // A leader that's cut off goes on granting locks after it has been replaced.
+  edit newest_term = @newest_terms.get_or_insert(grant.shard, grant.term)
+  if grant.term < newest_term { return Output {} }
+  newest_term = grant.term
+
   // A late copy of a request can win a lock after its transaction is over.
   if grant.id != @id() {
     return Output { messages: [:to_shard(grant.shard, :release(grant.id))] }

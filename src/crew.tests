@@ -62,3 +62,18 @@ test "a committed job is done once" {
   expect crew.receive(:decided(txn(1), :committed)) == Output { event: :heard(txn(1), :committed) }
   expect crew.receive(:decided(txn(1), :committed)) == Output {} and crew.is_done()
 }
+
+test "a grant from a leader that's known to be replaced is ignored" {
+  var crew = fitter()
+  readings: List<Reading> = [Reading { material: 0, count: 0 }]
+  _ = crew.receive(:granted(Grant {
+    id: TxnId { crew: 1, serial: 0 },
+    shard: 0,
+    term: 6,
+    readings,
+  }))
+
+  expect crew.receive(:granted(Grant { id: txn(1), shard: 0, term: 5, readings })) == Output {}
+  expect crew.receive(:granted(Grant { id: txn(1), shard: 0, term: 6, readings })).messages
+    == [lock(1, 3)]
+}

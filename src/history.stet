@@ -1,6 +1,7 @@
 // What an observer of every node saw in one run. The audit and the report are made from it.
 import ./crew { Submission }
-import ./raft { Term }
+import ./failures { Failure }
+import ./raft { Peer, Term }
 import ./transactions { Outcome, Shard, TxnId }
 
 // A position in the order of everything that was seen. Unlike a time, it has no ties.
@@ -24,9 +25,15 @@ pub fn Attempt.writers(self) -> List<TxnId> {
 
 pub data Election { shard: Shard, term: Term, step: Step }
 
+pub data Node { shard: Shard, peer: Peer }
+
+// A planned failure that happened.
+pub data Strike { time: Duration, node: Node, failure: Failure }
+
 pub data History {
   attempts: Map<TxnId, Attempt> = Map(),  // in the order that they were submitted
   elections: List<Election> = [],
+  strikes: List<Strike> = [],
   steps: Step = 0,
 }
 

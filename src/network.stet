@@ -49,6 +49,11 @@ pub fn Network.send<T: Copy + Owned>(edit self, link: Link, take item: T) {
   if @rng.below(100) >= @conditions.loss { @schedule(delay, item) }
 }
 
+// Loses about half of these messages, as when their sender dies with some still unsent.
+pub fn Network.lose_some<T: Owned>(edit self, is_at_risk: fn(T) -> Bool) {
+  @queue.retain(due => not is_at_risk(due.item) or @rng.below(2) == 0, is_before)
+}
+
 // Sets a timer, which is never lost or repeated.
 pub fn Network.schedule<T: Owned>(edit self, delay: Duration, take item: T) {
   @queue.push(Due { time: @now + delay, order: @scheduled, item }, is_before)

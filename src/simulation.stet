@@ -1,12 +1,12 @@
 // Runs the crews and the replicas on a simulated network, until every job is done.
 import random
 import ./crew { Crew }
-import ./history { History }
+import ./failures { Failure, Kind }
+import ./history { History, Node, Strike }
 import ./leader { Mode }
 import ./ledger { Ledger }
 import ./network { Conditions, Network }
 import ./protocol { Event, Message }
-import ./raft { Peer }
 import ./replica { Replica, Replication, Seat }
 import ./transactions { Material, Shard, shard_of }
 import ./workload { Workload }
@@ -17,6 +17,7 @@ pub data Setup {
   replicas: Size,
   conditions: Conditions,
   workload: Workload,
+  failures: List<Failure> = [],
 } where shards > 0 and replicas > 0
 
 pub data Run {
@@ -30,19 +31,20 @@ pub data Stalled { mode: Mode, jobs_done: Size, time: Duration }
 
 const stall_ticks = 10_000
 
-type Node { shard: Shard, peer: Peer }
-
 type Happening =
-  | message(Message)
+  | message(Message, from: Node?)  // A crew isn't a Node.
   | replication(Shard, Replication)
   | crew_tick(Size)
   | replica_tick(Node)
+  | recovery(Node)
 
 type World {
   tick: Duration,
   network: Network<Happening>,
   crews: List<Crew>,
   shards: List<List<Replica>>,
+  failures: List<Failure>,  // those still to come
+  outages: Map<Node, Kind> = Map(),
   history: History = History {},
   jobs_done: Size = 0,
   last_job_at: Duration = 0s,
@@ -52,7 +54,7 @@ pub fn run(setup: Setup, mode: Mode) -> Run {
   var world = World(setup, mode)
   job_count = setup.workload.job_count()
   while world.jobs_done < job_count or not world.is_at_rest() {
-    if world.network.now - world.last_job_at > world.tick * stall_ticks {
+    if world.is_stalled() {
       fail Stalled { mode, jobs_done: world.jobs_done, time: world.network.now }
     }
 
@@ -86,7 +88,7 @@ fn World.new(setup: Setup, mode: Mode) -> World {
     }
   }
 
-  World { tick, network, crews, shards }
+  World { tick, network, crews, shards, failures: setup.failures }
 }
 
 fn starting_counts(setup: Setup, shard: Shard) -> Map<Material, Int> {
@@ -96,6 +98,11 @@ fn starting_counts(setup: Setup, shard: Shard) -> Map<Material, Int> {
   }
 
   counts
+}
+
+fn World.is_stalled(self) -> Bool {
+  last_strike_at = @history.strikes.last()?.time else 0s
+  @network.now - max(@last_job_at, last_strike_at) > @tick * stall_ticks
 }
 
 // Whether every shard has a leader with nothing to do, and every replica has caught up with it.
@@ -108,12 +115,13 @@ fn World.is_at_rest(self) -> Bool {
 
 fn World.step(edit self) {
   match @network.next() else panic("every replica always has a tick due") {
-    :message(:to_crew(number, message)) => @handle_crew_output(@crews[number].receive(message))
-    :message(:to_shard(shard, message)) => for peer in 0..@shards[shard].size {
+    :message(:to_crew(number, message), _) => @handle_crew_output(@crews[number].receive(message))
+    :message(:to_shard(shard, message), _) => for peer in 0..@shards[shard].size {
       @step_replica(Node { shard, peer }, replica => replica.receive(message))
     }
     :replication(shard, message) => {
       node = Node { shard, peer: message.to }
+      if @is_cut_off(node) or @is_cut_off(Node { shard, peer: message.from }) { return }
       @step_replica(node, replica => replica.receive_replication(message))
     }
     :crew_tick(number) => {
@@ -124,11 +132,14 @@ fn World.step(edit self) {
       @step_replica(node, replica => replica.tick())
       @network.schedule(@tick, :replica_tick(node))
     }
+    :recovery(node) => _ = @outages.swap_remove(node)
   }
 }
 
+fn World.is_cut_off(self, node: Node) -> Bool { @outages.get(node) == :cut_off }
+
 fn World.handle_crew_output(edit self, take output: crew.Output) {
-  for message in take output.messages { @network.send(:hop, :message(message)) }
+  for message in take output.messages { @network.send(:hop, :message(message, none)) }
   match output.event else return {
     :submitted(submission) => @history.note_submitted(submission)
     :heard(_, outcome) => if outcome == :committed {
@@ -139,15 +150,40 @@ fn World.handle_crew_output(edit self, take output: crew.Output) {
 }
 
 fn World.step_replica(edit self, node: Node, act: fn(edit Replica) -> replica.Output) {
+  if @outages.get(node) == :crash { return }
+
   output = act(edit @shards[node.shard][node.peer])
   for event in output.events { @observe(node, event) }
   for message in take output.messages {
     if message is :to_crew(_, :decided(id, outcome)) { @history.note_reply(id, outcome) }
-    @network.send(:hop, :message(message))
+    @network.send(:hop, :message(message, node))
   }
 
   for message in take output.replication {
     @network.send(:replication, :replication(node.shard, message))
+  }
+
+  if output.events.is_empty() or @outages.has(node) { return }
+  if failures.take_triggered(edit @failures, @jobs_done, output.events) is some(failure) {
+    @strike(node, failure)
+  }
+}
+
+fn World.strike(edit self, node: Node, failure: Failure) {
+  @history.strikes.push(Strike { time: @network.now, node, failure })
+  @outages[node] = failure.kind
+  @network.schedule(@tick * failure.ticks, :recovery(node))
+  if failure.kind == :crash {
+    @shards[node.shard][node.peer].crash()
+    @network.lose_some(happening => sender(happening) == node)
+  }
+}
+
+fn sender(happening: Happening) -> Node? {
+  match happening {
+    :message(_, from) => from
+    :replication(shard, message) => Node { shard, peer: message.from }
+    :crew_tick(_) | :replica_tick(_) | :recovery(_) => none
   }
 }
 

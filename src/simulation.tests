@@ -1,4 +1,7 @@
+import ./audit
+import ./failures { Trigger }
 import ./transactions { Changes }
+import ./workload { Firm }
 
 const clear = Conditions { hop: 500us, replication: 10ms }
 
@@ -43,4 +46,71 @@ test "a network that delivers nothing is given up on" {
   }
 
   expect run(setup, :leaning) fails Stalled { jobs_done: 0, .. }
+}
+
+test "a lost prepare undoes the chain on it, while another shard's work carries on" {
+  chain = List.filled(4, List.filled(1, take_from_both(2)))
+  elsewhere: Changes = Map.of_pairs([(2, -1)])
+  workload = Workload { stock: [100, 100, 100], jobs: chain + [List.filled(20, elsewhere)] }
+  cut = Failure { after_jobs: 0, trigger: :grant, kind: :cut_off, ticks: 30 }
+  setup = Setup { seed: 1, shards: 3, replicas: 3, conditions: clear, workload, failures: [cut] }
+  result = run(setup, :leaning)
+  expect result.history.strikes.map(strike => strike.node.shard) == [0]
+
+  aborted = result.history.attempts.values().filter(attempt => attempt.outcome() == :aborted)
+  first_tries = aborted.filter(attempt => attempt.submission.id.serial == 1)
+  expect first_tries.map(attempt => attempt.submission.id.crew).sorted() == [0, 1, 2, 3]
+  expect first_tries.count(attempt => not attempt.writers().is_empty()) == 3
+
+  // A second try can be lost too, if the old leader's grant reaches the crew before the new one's.
+  expect aborted.all(attempt => {
+    grant = attempt.submission.grants[0]
+    grant.shard == 0 and grant.term == 1
+  })
+
+  expect result.has_counts([92, 92, 80])
+  audit.check(workload, result)
+}
+
+// A small firm with little stock, on a poor network, whose leaders keep failing.
+fn stormy(seed: Int, trigger: Trigger?) -> Setup {
+  var rng = random.new(seed)
+  firm = Firm { crews: rng.between(2, 6), jobs_per_crew: 8, materials: rng.between(1, 5), stock: 8 }
+  conditions = Conditions {
+    hop: rng.between(100, 5000) * 1us,
+    replication: rng.between(1, 10) * 1ms,
+    loss: rng.below(3) * 10,
+    repeats: rng.below(3) * 20,
+  }
+
+  workload = workload.generate(firm, random.new(rng.next()))
+  Setup {
+    seed,
+    shards: rng.between(1, 4),
+    replicas: rng.between(1, 5),
+    conditions,
+    workload,
+    failures: failures.plan(
+      rng.between(1, 8),
+      workload.job_count(),
+      trigger,
+      random.new(rng.next()),
+    ),
+  }
+}
+
+test "the rules hold whenever leaders fail" (seed: Int, trigger: Trigger?, mode: Mode) {
+  set_time_limit(120s)
+  setup = stormy(seed, trigger)
+  result = run(setup, mode)
+  expect audit.check(setup.workload, result) succeeds
+  expect result.ledgers.all(ledgers => ledgers.all(ledger => ledger.pending.is_empty()))
+}
+
+test "each trigger brings a leader down" {
+  trigger = each(Trigger.all)
+  expect [1, 2, 3].any(seed => {
+    run(stormy(seed, trigger), :leaning).history.strikes
+      .any(strike => { strike.failure.trigger == trigger })
+  })
 }

@@ -1,0 +1,75 @@
+// When and how leaders fail. A plan goes by the jobs done and not by the clock, so that a fast run
+// and a slow one can follow the same plan.
+import random
+import ./protocol { Event }
+
+// What a leader has just done when it fails. Some of these only happen after another failure.
+pub table Trigger | description: Str                           | follows_failure: Bool {
+  grant           | "just after granting a lock"               | false
+  prepare         | "just after preparing, before replication" | false
+  vote            | "just after voting yes"                    | false
+  commit          | "just after reporting a commit"            | false
+  abort           | "in the middle of an abort"                | true
+  election        | "just after taking over"                   | true
+}
+
+fn trigger_of(event: Event) -> Trigger? {
+  match event {
+    :granted(_) => :grant
+    :prepared(_) => :prepare
+    :voted(_) => :vote
+    :committed(_) => :commit
+    :aborted(_, _) => :abort
+    :elected(_) => :election
+    :stored(_) => none  // Followers do this too.
+  }
+}
+
+// A leader that's cut off can't reach its replicas, but goes on serving crews as if it could.
+pub table Kind | description: Str {
+  crash        | "crashed"
+  cut_off      | "was cut off"
+}
+
+pub data Failure { after_jobs: Size, trigger: Trigger, kind: Kind, ticks: Size }
+
+// The shortest outages end before an election, and the longest well after one.
+const min_outage_ticks = 2
+const max_outage_ticks = 30
+
+// Spreads the failures evenly over the jobs, with random triggers unless one is given. A failure
+// that has to follow another is due together with the one before it.
+pub fn plan(count: Size, job_count: Size, only: Trigger?, take rng: random.Rng) -> List<Failure> {
+  var failures = List<Failure>()
+  for number in 0..count {
+    previous = failures.last()
+    may_follow = previous is some(failure) and not failure.trigger.follows_failure
+    trigger = pick_trigger(only, may_follow, edit rng)
+    after_jobs = match previous {
+      some(failure) if trigger.follows_failure => failure.after_jobs
+      else => job_count * (number + 1) / (count + 1)
+    }
+
+    kind = Kind.all[rng.below(Kind.all.size)]
+    ticks = rng.between(min_outage_ticks, max_outage_ticks)
+    failures.push(Failure { after_jobs, trigger, kind, ticks })
+  }
+
+  failures
+}
+
+fn pick_trigger(only: Trigger?, may_follow: Bool, edit rng: random.Rng) -> Trigger {
+  possible = Trigger.all.filter(trigger => may_follow or not trigger.follows_failure)
+  wanted = only else return possible[rng.below(possible.size)]
+  if possible.has(wanted) { wanted } else { :prepare }
+}
+
+// Removes and returns the first failure that's due and is set off by one of these events. The plan
+// is in order of `after_jobs`.
+pub fn take_triggered(edit plan: List<Failure>, jobs_done: Size, events: [Event]) -> Failure? {
+  for at in 0..plan.partition_point(failure => failure.after_jobs <= jobs_done) {
+    if events.any(event => trigger_of(event) == plan[at].trigger) { return plan.remove(at) }
+  }
+
+  none
+}
