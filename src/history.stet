@@ -12,6 +12,7 @@ pub data Reply { outcome: Outcome, step: Step }
 
 pub data Attempt {
   submission: Submission,
+  submitted: Step,
   stored: Map<Shard, Step> = Map(),  // when each part became durable
   replies: List<Reply> = [],
 }
@@ -38,7 +39,8 @@ pub data History {
 }
 
 pub fn History.note_submitted(edit self, take submission: Submission) {
-  @attempts[submission.id] = Attempt { submission }
+  submitted = @next_step()
+  @attempts[submission.id] = Attempt { submission, submitted }
 }
 
 pub fn History.note_stored(edit self, id: TxnId, shard: Shard) {
