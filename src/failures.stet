@@ -33,14 +33,18 @@ pub table Kind | description: Str {
 
 pub data Failure { after_jobs: Size, trigger: Trigger, kind: Kind, ticks: Size }
 
+pub Failure is Shown {
+  fn text(self) -> Text { "{@kind.description} {@trigger.description}" }
+}
+
 // The shortest outages end before an election, and the longest well after one.
 const min_outage_ticks = 2
 const max_outage_ticks = 30
 
 // Spreads the failures evenly over the jobs, with random triggers unless one is given. A failure
 // that has to follow another is due together with the one before it.
-pub fn plan(count: Size, job_count: Size, only: Trigger?, take rng: random.Rng) -> List<Failure> {
-  var failures = List<Failure>()
+pub fn plan(count: Size, job_count: Size, only: Trigger?, seed: u64) -> List<Failure> {
+  var rng = random.new(seed), failures = List<Failure>()
   for number in 0..count {
     previous = failures.last()
     may_follow = previous is some(failure) and not failure.trigger.follows_failure

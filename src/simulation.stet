@@ -27,7 +27,7 @@ pub data Run {
 }
 
 // No job was finished for so long that the run was given up.
-pub data Stalled { mode: Mode, jobs_done: Size, time: Duration }
+pub data Stalled { jobs_done: Size }
 
 const stall_ticks = 10_000
 
@@ -54,9 +54,7 @@ pub fn run(setup: Setup, mode: Mode) -> Run {
   var world = World(setup, mode)
   job_count = setup.workload.job_count()
   while world.jobs_done < job_count or not world.is_at_rest() {
-    if world.is_stalled() {
-      fail Stalled { mode, jobs_done: world.jobs_done, time: world.network.now }
-    }
+    if world.is_stalled() { fail Stalled { jobs_done: world.jobs_done } }
 
     world.step()
   }

@@ -83,19 +83,14 @@ fn stormy(seed: Int, trigger: Trigger?) -> Setup {
     repeats: rng.below(3) * 20,
   }
 
-  workload = workload.generate(firm, random.new(rng.next()))
+  workload = workload.generate(firm, rng.next())
   Setup {
     seed,
     shards: rng.between(1, 4),
     replicas: rng.between(1, 5),
     conditions,
     workload,
-    failures: failures.plan(
-      rng.between(1, 8),
-      workload.job_count(),
-      trigger,
-      random.new(rng.next()),
-    ),
+    failures: failures.plan(rng.between(1, 8), workload.job_count(), trigger, rng.next()),
   }
 }
 

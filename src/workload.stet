@@ -13,7 +13,8 @@ pub data Firm { crews: Size, jobs_per_crew: Size, materials: Size, stock: Size }
 
 const max_materials_per_job = 3
 
-pub fn generate(firm: Firm, take rng: random.Rng) -> Workload {
+pub fn generate(firm: Firm, seed: u64) -> Workload {
+  var rng = random.new(seed)
   jobs = List.filled_by(firm.crews, _ => {
     List.filled_by(firm.jobs_per_crew, _ => random_job(firm.materials, edit rng))
   })

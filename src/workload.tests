@@ -1,7 +1,7 @@
 type Materials = Int where 1 <= it <= 5
 
-test "every job changes one to three of the firm's materials" (seed: Int, materials: Materials) {
-  workload = generate(Firm { crews: 3, jobs_per_crew: 10, materials, stock: 7 }, random.new(seed))
+test "every job changes one to three of the firm's materials" (seed: u64, materials: Materials) {
+  workload = generate(Firm { crews: 3, jobs_per_crew: 10, materials, stock: 7 }, seed)
   expect workload.job_count() == 30 and workload.stock == List.filled(materials, 7)
   for jobs in workload.jobs {
     for job in jobs {

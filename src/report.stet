@@ -1,0 +1,156 @@
+// Compares a leaning run with a waiting one, for a person to read.
+import unicode
+import ./dependencies { Cascade }
+import ./history { History, Node, Strike }
+import ./simulation { Run, Setup }
+import ./transactions { TxnId, shard_of }
+import ./workload { material_name }
+
+// A longer list ends with a count of the rest.
+const max_listed = 10
+const bar_width = 40
+
+pub fn write(setup: Setup, leaning: Run, waiting: Run) -> Text {
+  sections: List<Text> = [
+    heading(setup),
+    comparison(leaning, waiting),
+    time_saved(leaning.duration, waiting.duration) + fairness(leaning.history, waiting.history),
+    chains(leaning.history),
+    strikes(leaning.history.strikes),
+    cascades(dependencies.cascades(leaning.history)),
+    counts(setup, leaning),
+  ]
+  sections.join("\n")
+}
+
+pub fn milliseconds(time: Duration) -> Text {
+  "{(time.micros() / 1000).with_commas()}.{(time.micros() % 1000).zero_pad(3)} ms"
+}
+
+pub fn node_name(node: Node) -> Text { "shard {node.shard} replica {node.peer}" }
+
+fn heading(setup: Setup) -> Text {
+  crews = setup.workload.jobs.size.with_noun("crew", "crews")
+  jobs = setup.workload.job_count().with_noun("job", "jobs")
+  materials = setup.workload.stock.size.with_noun("material", "materials")
+  shards = setup.shards.with_noun("shard", "shards")
+  replicas = setup.replicas.with_noun("replica", "replicas")
+  "{crews} did {jobs} on {materials}, kept by {shards} of {replicas} (seed {setup.seed}).\n"
+}
+
+fn comparison(leaning: Run, waiting: Run) -> Text {
+  var rows: List<List<Text>> = [["", "leaning", "waiting"]]
+  others = figures(waiting)
+  for at, (label, figure) in figures(leaning) { rows.push([label, figure, others[at].1]) }
+  unicode.format_table(rows, [:left, :right, :right])
+}
+
+fn figures(run: Run) -> List<(Text, Text)> {
+  attempts = run.history.attempts
+  leaned = attempts.count((_, attempt) => not attempt.writers().is_empty())
+  committed = attempts.count((_, attempt) => attempt.outcome() == :committed)
+  out_of_stock = attempts.count((_, attempt) => {
+    attempt.outcome() == :committed and attempt.submission.changes.is_empty()
+  })
+
+  found = dependencies.cascades(run.history)
+  [
+    ("time for all jobs", milliseconds(run.duration)),
+    ("leader failures", run.history.strikes.size.with_commas()),
+    ("transactions", attempts.size.with_commas()),
+    ("  leaned on another", leaned.with_commas()),
+    ("  committed a change", (committed - out_of_stock).with_commas()),
+    ("  found too little stock", out_of_stock.with_commas()),
+    ("  aborted with a leader", found.size.with_commas()),
+    ("  aborted in a cascade", found.sum(cascade => cascade.dependents.size).with_commas()),
+  ]
+}
+
+fn time_saved(leaning: Duration, waiting: Duration) -> Text {
+  if leaning == waiting { return "Time saved: none.\n" }
+  label = if leaning < waiting { "Time saved" } else { "Time lost" }
+  difference = (waiting - leaning).abs()
+  percent = 100.0 * difference.float_seconds() / waiting.float_seconds()
+  "{label}: {milliseconds(difference)}, or {percent.to_fixed(1)}% of the time with waiting.\n"
+}
+
+// A planned failure doesn't happen if its moment never comes.
+fn fairness(leaning: History, waiting: History) -> Str {
+  if leaning.strikes.size == waiting.strikes.size { return "" }
+  "One run met more failures than the other, which accounts for some of the difference.\n"
+}
+
+fn chains(history: History) -> Text {
+  var lengths = List<Int>(), longest = List<TxnId>()
+  for _, attempt in history.attempts {
+    chain = dependencies.chain(history, attempt)
+    lengths.push(chain.size)
+    if chain.size > longest.size { longest = chain }
+  }
+
+  if longest.size < 2 { return "Dependency chains: none.\n" }
+  "Dependency chains (each transaction's place in a line of unanswered ones):\n"
+    + histogram(lengths, longest.size)
+    + "  longest: {listed(longest, " <- ")}\n"
+}
+
+// Counts the lengths, which are from 1 to `longest`, in ranges of equal width.
+fn histogram(lengths: [Int], longest: Int) -> Text {
+  width = longest.ceil_div(max_listed)
+  var tallies = List.filled(longest.ceil_div(width), 0)
+  for length in lengths { tallies[(length - 1) / width] += 1 }
+
+  tallest = tallies.max() else panic("there's at least one range")
+  var rows = List<List<Text>>()
+  for at, tally in tallies {
+    (low, high) = (at * width + 1, min((at + 1) * width, longest))
+    range = if low == high { "  {low}" } else { "  {low}-{high}" }
+    rows.push([range, tally.with_commas(), "#".repeat((tally * bar_width).ceil_div(tallest))])
+  }
+
+  unicode.format_table(rows, [:right, :right])
+}
+
+fn strikes(happened: [Strike]) -> Text {
+  section("Leader failures", happened.map(strike => {
+    "at {milliseconds(strike.time)}, {node_name(strike.node)} {strike.failure.text()}"
+  }))
+}
+
+fn cascades(found: [Cascade]) -> Text {
+  spread = found.filter(cascade => not cascade.dependents.is_empty())
+  section("Cascaded aborts", spread.sorted_by(cascade => -cascade.dependents.size).map(cascade => {
+    "{cascade.root} took {cascade.dependents.size} with it: {listed(cascade.dependents, ", ")}"
+  }))
+}
+
+fn counts(setup: Setup, run: Run) -> Text {
+  stock = setup.workload.stock
+  var changes = List.filled(stock.size, 0)
+  for _, attempt in run.history.attempts {
+    if attempt.outcome() != :committed { continue }
+    for material, amount in attempt.submission.changes { changes[material] += amount }
+  }
+
+  var rows: List<List<Text>> = [["Counts:", "start", "committed", "final"]]
+  for material, start in stock {
+    end = run.ledgers[shard_of(material, setup.shards)][0].count(material)
+    change = if changes[material] > 0 { "+{changes[material]}" } else { "{changes[material]}" }
+    rows.push(["  {material_name(material)}", "{start}", change, "{end}"])
+  }
+
+  unicode.format_table(rows, [:left, :right, :right, :right])
+}
+
+fn section(title: Str, lines: [Text]) -> Text {
+  if lines.is_empty() { return "{title}: none.\n" }
+  "{title}:\n  {abridged(lines).join("\n  ")}\n"
+}
+
+fn listed(ids: [TxnId], separator: Str) -> Text { abridged(ids.map(id => "{id}")).join(separator) }
+
+fn abridged(items: [Text]) -> List<Text> {
+  var shown = copy items.first_items(max_listed)
+  if items.size > max_listed { shown.push("({items.size - max_listed} more)") }
+  shown
+}
