@@ -64,7 +64,7 @@ pub fn Leader.note_durable(edit self, record: Record, edit out: Effects) {
 // Repeats whatever hasn't been answered, in case it was lost.
 pub fn Leader.tick(edit self, edit out: Effects) {
   @advance(edit out)
-  for lock in @locks.held { @send_grant(lock, edit out) }
+  for _, lock in @locks.held { @send_grant(lock, edit out) }
   for part in @ledger.pending {
     if @ballots[part.id].yes.has(@shard) { @tell(part.shards, :yes(part.id, @shard), edit out) }
   }

@@ -51,7 +51,7 @@ test "no material has two holders, and nobody waits while nothing is held" (step
 
     _ = locks.granted_crews()
     for material in 0..=3 {
-      expect locks.held.count(lock => lock.materials.has(material)) <= 1
+      expect locks.held.count((_, lock) => lock.materials.has(material)) <= 1
     }
 
     expect locks.waiting.is_empty() or not locks.held.is_empty()

@@ -1,0 +1,12 @@
+#!/bin/sh
+# Runs the built program, $PROGRAM, on a long run, a crowded one and a wide one.
+set -eu
+
+run() {
+  "$PROGRAM" "$@" > out
+  grep -qx 'Audit: both runs kept every rule.' out
+}
+
+run --jobs 5000 --failures 200
+run --crews 1000 --jobs 2
+run --crews 1000 --jobs 5 --materials 1000 --shards 20
