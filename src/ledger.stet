@@ -70,6 +70,7 @@ pub fn Ledger.aborted_writer(self, part: Part) -> TxnId? {
 }
 
 // Exposes the part's changes to later transactions.
+// allow(slow-guard): few parts are pending, and a mistake in the protocol has to stop here.
 pub fn Ledger.prepare(edit self, take part: Part) {
   require @outcome(part.id) is none and not @is_pending(part.id)
   require not leans_on_abort(part, @outcomes)
@@ -79,6 +80,7 @@ pub fn Ledger.prepare(edit self, take part: Part) {
   @pending.push(part)
 }
 
+// allow(slow-guard): it searches the pending parts anyway.
 pub fn Ledger.commit(edit self, id: TxnId) {
   require @pending.any(part => part.id == id and @is_supported(part))
   claim @outcome(id) == :committed and identical(@start, old @start)
