@@ -9,6 +9,7 @@ import ./leader { Mode }
 import ./network { Conditions, Delay, Percent }
 import ./report
 import ./simulation { Run, Setup }
+import ./timeline
 import ./workload { Firm }
 
 type Positive = u32 where it >= 1, "must be at least 1"
@@ -28,9 +29,10 @@ data Options {
   repeats: Percent = 0,       // the percentage of messages that arrive again later
   failures: u32 = 4,          // how many leader failures to plan
   fail_at: Trigger?,          // what a leader has just done when it fails, if not a mix
+  trace: Mode?,               // first print each event of this run
 }
 
-Options is cli.Cli { fail_at as "--fail-at" }
+Options is cli.Cli { fail_at as "--fail-at", trace as "--trace" }
 
 fn setup_for(options: Options) -> Setup {
   Options { seed, crews, materials, stock, hop, replication, loss, repeats, .. } = options
@@ -51,8 +53,10 @@ fn setup_for(options: Options) -> Setup {
 // Why there's no report.
 data Problem { exit_code: u8, message: Text }
 
-fn audited_run(setup: Setup, mode: Mode) -> Run {
-  run = simulation.run(setup, mode) catch stalled {
+fn audited_run(setup: Setup, mode: Mode, traced: Mode?) -> Run {
+  run = simulation.watch(setup, mode, (time, sighting) => {
+    if traced == mode { Console.print(timeline.line(time, sighting)) }
+  }) catch stalled {
     progress = "{stalled.jobs_done} of {setup.workload.job_count()} jobs done"
     fail Problem { exit_code: 3, message: "the {mode.name} run stalled with {progress}" }
   }
@@ -64,16 +68,16 @@ fn audited_run(setup: Setup, mode: Mode) -> Run {
   run
 }
 
-fn compare(setup: Setup) {
-  leaning = audited_run(setup, :leaning)
-  waiting = audited_run(setup, :waiting)
+fn compare(setup: Setup, traced: Mode?) {
+  leaning = audited_run(setup, :leaning, traced)
+  waiting = audited_run(setup, :waiting, traced)
   Console.print(report.write(setup, leaning, waiting))
   Console.print("Audit: both runs kept every rule.")
 }
 
 fn main() -> u8 {
   options = cli.read<Options>("lean") catch e { return cli.report(e) }
-  compare(setup_for(options)) catch problem {
+  compare(setup_for(options), options.trace) catch problem {
     return io.report(problem.exit_code, "lean: {system.unquoted_line(problem.message)}")
   }
 

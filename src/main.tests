@@ -47,3 +47,20 @@ test "a wrong option exits with 2, and a stalled run with 3" with scenarios {
       == CommandResult { exit_code: 3, stderr: stalled }
   })
 }
+
+test "a trace shows the chosen run, and leaves the report as it was" with scenarios {
+  with_tool(() => {
+    options = "--jobs 10 --fail-at prepare"
+    plain = run_command(options).stdout
+    leaning = run_command("{options} --trace leaning").stdout
+    waiting = run_command("{options} --trace waiting").stdout
+    expect leaning.ends_with(plain) and waiting.ends_with(plain)
+    for phrase in ["(leaning on T", ", which leaned on T"] {
+      expect leaning.contains(phrase) and not waiting.contains(phrase)
+    }
+
+    for phrase in ["FAILURE: shard", "takes over, in term 2", "whose lock was lost", " is back"] {
+      expect leaning.contains(phrase) and waiting.contains(phrase)
+    }
+  })
+}

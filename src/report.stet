@@ -29,6 +29,10 @@ pub fn milliseconds(time: Duration) -> Text {
 
 pub fn node_name(node: Node) -> Text { "shard {node.shard} replica {node.peer}" }
 
+pub fn signed(amount: Int) -> Text {
+  if amount > 0 { "+{amount}" } else { "{amount}" }
+}
+
 fn heading(setup: Setup) -> Text {
   crews = setup.workload.jobs.size.with_noun("crew", "crews")
   jobs = setup.workload.job_count().with_noun("job", "jobs")
@@ -135,8 +139,7 @@ fn counts(setup: Setup, run: Run) -> Text {
   var rows: List<List<Text>> = [["Counts:", "start", "committed", "final"]]
   for material, start in stock {
     end = run.ledgers[shard_of(material, setup.shards)][0].count(material)
-    change = if changes[material] > 0 { "+{changes[material]}" } else { "{changes[material]}" }
-    rows.push(["  {material_name(material)}", "{start}", change, "{end}"])
+    rows.push(["  {material_name(material)}", "{start}", signed(changes[material]), "{end}"])
   }
 
   unicode.format_table(rows, [:left, :right, :right, :right])

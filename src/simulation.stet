@@ -29,6 +29,9 @@ pub data Run {
 // No job was finished for so long that the run was given up.
 pub data Stalled { jobs_done: Size }
 
+// Something that a person who is following the run would want to see.
+pub type Sighting = replica(Node, Event) | crew(crew.Event) | strike(Node, Failure) | recovery(Node)
+
 const stall_ticks = 10_000
 
 type Happening =
@@ -46,17 +49,25 @@ type World {
   failures: List<Failure>,  // those still to come
   outages: Map<Node, Kind> = Map(),
   history: History = History {},
+  sightings: List<Sighting> = [],  // from the current step
   jobs_done: Size = 0,
   last_job_at: Duration = 0s,
 }
 
 pub fn run(setup: Setup, mode: Mode) -> Run {
+  watch(setup, mode, (_, _) => {})
+}
+
+// Like `run`, and passes on each sighting with its time.
+pub fn watch(setup: Setup, mode: Mode, show: fn(Duration, Sighting)) -> Run {
   var world = World(setup, mode)
   job_count = setup.workload.job_count()
   while world.jobs_done < job_count or not world.is_at_rest() {
     if world.is_stalled() { fail Stalled { jobs_done: world.jobs_done } }
 
     world.step()
+    for sighting in world.sightings { show(world.network.now, sighting) }
+    world.sightings.clear()
   }
 
   ledgers = world.shards.map(replicas => replicas.map(replica => replica.ledger))
@@ -130,7 +141,10 @@ fn World.step(edit self) {
       @step_replica(node, replica => replica.tick())
       @network.schedule(@tick, :replica_tick(node))
     }
-    :recovery(node) => _ = @outages.swap_remove(node)
+    :recovery(node) => {
+      _ = @outages.swap_remove(node)
+      @sightings.push(:recovery(node))
+    }
   }
 }
 
@@ -138,7 +152,9 @@ fn World.is_cut_off(self, node: Node) -> Bool { @outages.get(node) == :cut_off }
 
 fn World.handle_crew_output(edit self, take output: crew.Output) {
   for message in take output.messages { @network.send(:hop, :message(message, none)) }
-  match output.event else return {
+  event = output.event else return
+  @sightings.push(:crew(event))
+  match event {
     :submitted(submission) => @history.note_submitted(submission)
     :heard(_, outcome) => if outcome == :committed {
       @jobs_done += 1
@@ -169,6 +185,7 @@ fn World.step_replica(edit self, node: Node, act: fn(edit Replica) -> replica.Ou
 
 fn World.strike(edit self, node: Node, failure: Failure) {
   @history.strikes.push(Strike { time: @network.now, node, failure })
+  @sightings.push(:strike(node, failure))
   @outages[node] = failure.kind
   @network.schedule(@tick * failure.ticks, :recovery(node))
   if failure.kind == :crash {
@@ -186,6 +203,7 @@ fn sender(happening: Happening) -> Node? {
 }
 
 fn World.observe(edit self, node: Node, event: Event) {
+  @sightings.push(:replica(node, event))
   if event is :stored(id) { @history.note_stored(id, node.shard) }
   if event is :elected(term) { @history.note_elected(node.shard, term) }
 }
