@@ -76,11 +76,15 @@ fn Leader.is_new(self, id: TxnId) -> Bool {
 }
 
 fn Leader.prepare(edit self, part: Frozen<Part>, granted_in: Term, edit out: Effects) {
+  // A later leader granted this, and is left to answer it. If this one told crews of aborts that
+  // its successor hasn't heard of, they would pile retries onto the doomed work there.
+  if granted_in > @term { return }
+
   if not @is_new(part.id) {
     @reply_if_decided(part.id, edit out)
   } else if @ledger.aborted_writer(part) is some(writer) {
     @abort(part.id, part.shards, :leaned_on(writer), edit out)
-  } else if granted_in != @term or not @locks.is_held_by(part.id) {
+  } else if granted_in < @term or not @locks.is_held_by(part.id) {
     @refuse(part.id, part.shards, edit out)
   } else {
     @ledger.prepare(part)

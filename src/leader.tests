@@ -102,3 +102,10 @@ test "a new leader votes again for what it inherited, and answers repeats once i
   expect leader.hear(:prepare(inherited, term - 1)).messages == [reply(1, :committed)]
   expect leader.hear(:yes(txn(1), 2)).messages == [:to_shard(2, :decided(txn(1), :committed))]
 }
+
+test "a replaced leader keeps out of what its successor granted" {
+  var leader = Leader(0, term, :leaning, stocked())
+  leader.hear(:decided(txn(1), :aborted))
+  doomed = Frozen.of(part(2, [(0, -4)], leans_on: [1]))
+  expect leader.hear(:prepare(doomed, term + 1)) == Effects {}
+}

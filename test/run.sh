@@ -17,6 +17,10 @@ for trigger in grant prepare vote commit abort election; do
   done
 done
 
+# Here a replaced leader once drove the crews through thousands of doomed retries.
+run --seed 957 --crews 15 --jobs 6 --stock 5 --replicas 4 --hop 1us --repeats 100 --failures 80
+grep -Eq '^transactions +[0-9]{1,3} ' out
+
 # With the default delays and no failures, leaning saves most of the time, and nothing aborts.
 run --failures 0
 grep -Eq '^Time saved: .* or [89][0-9]\.[0-9]%' out
