@@ -16,3 +16,20 @@
 5. An answer is never taken back, whichever leader fails afterward.
 6. Nobody takes stock that isn't there, or is told "out of stock" because of work that's then undone.
 7. Every job is done exactly once, as long as the network delivers enough to make progress.
+
+## Other rules that a user would notice
+- A job changes one to three materials. One in four is a delivery, and the rest take stock.
+- An "out of stock" answer ends its job, which isn't tried again. It depends on the order of the
+  jobs, so the two runs may end with different counts. The report's details are the leaning run's.
+- Material number m is kept by shard m modulo the number of shards.
+- A failing leader either crashes, and loses some of the messages that it had just sent, or is cut
+  off from its replicas while crews can still reach it. It's back within 30 ticks, where a tick is a
+  little over the slowest round trip.
+- Failures are spread evenly over the jobs, and one whose moment never comes doesn't happen. The two
+  runs follow one plan, but it may hit different shards, and the report says if their totals differ.
+- `--fail-at abort` and `--fail-at election` need an earlier failure, so every other failure is then
+  at `prepare`.
+- A transaction that both lost its leader and read from an aborted one counts as part of a cascade.
+- With one replica, a record is durable at once, so `--replication` only sets the length of a tick.
+- A run stalls if 10,000 ticks pass in which no job is finished and no leader is failed.
+- `--hop` and `--replication` are from 1us to 1m, so that the simulated clock doesn't run out.
