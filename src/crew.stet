@@ -110,6 +110,5 @@ fn Crew.changes(self) -> Changes {
 fn Crew.part(self, grant: Grant) -> Part {
   var changes = @changes()
   changes.retain((material, _) => @is_on(material, grant.shard))
-  leans_on = Set.of(grant.readings.filter_map(reading => reading.writer)).keys()
-  Part { id: @id(), shards: @route(), leans_on, changes }
+  Part { id: @id(), shards: @route(), readings: grant.readings, changes }
 }

@@ -1,4 +1,4 @@
-import ./helpers { part, txn }
+import ./helpers { txn }
 import ./transactions { Reading }
 
 // Crew 1, whose one job takes 4 of material 3 on shard 1, and adds 2 of material 0 on shard 0.
@@ -12,14 +12,20 @@ fn granted(shard: Shard, reading: Reading) -> ToCrew {
   :granted(Grant { id: txn(1), shard, term: 5 + shard, readings: [reading] })
 }
 
-fn prepare(shard: Shard, changes: [(Material, Int)], leans_on: [Size] = []) -> Message {
-  :to_shard(shard, :prepare(Frozen.of(part(1, changes, leans_on, shards: [0, 1])), 5 + shard))
+fn prepare(shard: Shard, reading: Reading, changes: [(Material, Int)]) -> Message {
+  part = Part { id: txn(1), shards: [0, 1], readings: [reading], changes: Map.of_pairs(changes) }
+  :to_shard(shard, :prepare(Frozen.of(part), 5 + shard))
 }
 
-// Grants both locks, where crew 7 has left this much of material 3.
+const none_left = Reading { material: 0, count: 0 }
+
+// Crew 7 has left this much of material 3.
+fn leaning(count: Int) -> Reading { Reading { material: 3, count, writer: txn(7) } }
+
+// Grants both locks.
 fn Crew.read_count(edit self, count: Int) -> ignorable List<Message> {
-  _ = @receive(granted(0, Reading { material: 0, count: 0 }))
-  @receive(granted(1, Reading { material: 3, count, writer: txn(7) })).messages
+  _ = @receive(granted(0, none_left))
+  @receive(granted(1, leaning(count))).messages
 }
 
 test "a crew locks its shards in order, and ignores a repeated grant" {
@@ -32,12 +38,12 @@ test "a crew locks its shards in order, and ignores a repeated grant" {
 
 test "each part inherits the writers that were read on its shard" {
   var crew = fitter()
-  expect crew.read_count(4) == [prepare(0, [(0, 2)]), prepare(1, [(3, -4)], leans_on: [7])]
+  expect crew.read_count(4) == [prepare(0, none_left, [(0, 2)]), prepare(1, leaning(4), [(3, -4)])]
 }
 
 test "with too little stock it changes nothing, but still leans on what it read" {
   var crew = fitter()
-  expect crew.read_count(3) == [prepare(0, []), prepare(1, [], leans_on: [7])]
+  expect crew.read_count(3) == [prepare(0, none_left, []), prepare(1, leaning(3), [])]
 }
 
 test "an unanswered request is repeated after a whole tick" {

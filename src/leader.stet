@@ -86,6 +86,9 @@ fn Leader.prepare(edit self, part: Frozen<Part>, granted_in: Term, edit out: Eff
     @abort(part.id, part.shards, :leaned_on(writer), edit out)
   } else if granted_in < @term or not @locks.is_held_by(part.id) {
     @refuse(part.id, part.shards, edit out)
+  } else if not @ledger.is_current(part) {
+    // It gave up the lock that it read under, and a late copy of its request has won another.
+    @refuse(part.id, part.shards, edit out)
   } else {
     @ledger.prepare(part)
     @ballots[part.id] = Ballot { is_durable: false }

@@ -1,5 +1,5 @@
 import ./helpers { part, txn }
-import ./transactions { Reading }
+import ./transactions { Material, Reading }
 
 const term: Term = 2
 
@@ -18,9 +18,15 @@ fn Leader.replicate(edit self, record: Record) -> ignorable Effects {
 }
 
 // Locks and prepares a part, and returns its record, which isn't durable yet.
-fn Leader.run(edit self, part: Part) -> ignorable Record {
-  @hear(:lock(Lock { id: part.id, materials: part.changes.keys() }))
-  @hear(:prepare(Frozen.of(part), term)).records[0]
+fn Leader.run(
+  edit self,
+  crew: Size,
+  changes: [(Material, Int)],
+  shards: [Shard] = [0],
+) -> ignorable Record {
+  @hear(:lock(Lock { id: txn(crew), materials: changes.map(change => change.0) }))
+  next = Frozen.of(part(@ledger, crew, changes, shards))
+  @hear(:prepare(next, term)).records[0]
 }
 
 fn reply(crew: Size, outcome: Outcome) -> Message { :to_crew(crew, :decided(txn(crew), outcome)) }
@@ -31,14 +37,14 @@ fn grant(crew: Size, reading: Reading) -> Message {
 
 test "a leaning leader shows a result that's still being replicated" {
   var leader = Leader(0, term, :leaning, stocked())
-  leader.run(part(1, [(0, -3)]))
+  leader.run(1, [(0, -3)])
   expect leader.hear(:lock(Lock { id: txn(2), materials: [0] })).messages
     == [grant(2, Reading { material: 0, count: 7, writer: txn(1) })]
 }
 
 test "a waiting leader hides it until it commits" {
   var leader = Leader(0, term, :waiting, stocked())
-  first = leader.run(part(1, [(0, -3)]))
+  first = leader.run(1, [(0, -3)])
   expect leader.hear(:lock(Lock { id: txn(2), materials: [0] })).messages == []
   expect leader.replicate(first).messages
     == [reply(1, :committed), grant(2, Reading { material: 0, count: 7 })]
@@ -46,8 +52,8 @@ test "a waiting leader hides it until it commits" {
 
 test "a durable transaction's reply waits for the one that it leans on" {
   var leader = Leader(0, term, :leaning, stocked())
-  first = leader.run(part(1, [(0, -3)], shards: [0, 1]))
-  second = leader.run(part(2, [(0, -4)], leans_on: [1]))
+  first = leader.run(1, [(0, -3)], shards: [0, 1])
+  second = leader.run(2, [(0, -4)])
   expect leader.replicate(first).messages == [:to_shard(1, :yes(txn(1), 0))]
   expect leader.replicate(second).messages == []
   expect leader.hear(:yes(txn(1), 1)).messages == [reply(1, :committed), reply(2, :committed)]
@@ -56,9 +62,9 @@ test "a durable transaction's reply waits for the one that it leans on" {
 
 test "an abort on another shard spreads to the dependents' shards, and spares the rest" {
   var leader = Leader(0, term, :leaning, stocked())
-  leader.run(part(1, [(0, -3)], shards: [0, 1]))
-  leader.run(part(2, [(0, -4)], leans_on: [1], shards: [0, 2]))
-  unrelated = leader.run(part(3, [(1, -5)]))
+  leader.run(1, [(0, -3)], shards: [0, 1])
+  leader.run(2, [(0, -4)], shards: [0, 2])
+  unrelated = leader.run(3, [(1, -5)])
   expect leader.hear(:decided(txn(1), :aborted)).messages
     == [reply(1, :aborted), :to_shard(2, :decided(txn(2), :aborted)), reply(2, :aborted)]
   expect leader.replicate(unrelated).messages == [reply(3, :committed)]
@@ -66,17 +72,17 @@ test "an abort on another shard spreads to the dependents' shards, and spares th
 
 test "a transaction whose reading was undone while it held the lock is aborted at once" {
   var leader = Leader(0, term, :leaning, stocked())
-  leader.run(part(1, [(0, -3)], shards: [0, 1]))
+  leader.run(1, [(0, -3)], shards: [0, 1])
   leader.hear(:lock(Lock { id: txn(2), materials: [0] }))
+  doomed = Frozen.of(part(leader.ledger, 2, [(0, -4)]))
   leader.hear(:decided(txn(1), :aborted))
-  expect leader.hear(:prepare(Frozen.of(part(2, [(0, -4)], leans_on: [1])), term)).messages
-    == [reply(2, :aborted)]
+  expect leader.hear(:prepare(doomed, term)).messages == [reply(2, :aborted)]
   expect leader.is_idle()
 }
 
 test "an earlier leader's grant is refused, but nobody is told until that's durable" {
   var leader = Leader(0, term, :leaning, stocked())
-  stale: ToShard = :prepare(Frozen.of(part(1, [(0, -3)], shards: [0, 1])), term - 1)
+  stale: ToShard = :prepare(Frozen.of(part(stocked(), 1, [(0, -3)], shards: [0, 1])), term - 1)
   leader.hear(:lock(Lock { id: txn(1), materials: [0] }))  // a late copy of the request
   expect leader.hear(stale) == Effects { records: [:abort(txn(1))] }
   expect leader.hear(stale) == Effects {} and leader.hear(:yes(txn(1), 1)) == Effects {}
@@ -93,7 +99,7 @@ test "a vote for an unknown transaction gets it refused, unless it still holds i
 
 test "a new leader votes again for what it inherited, and answers repeats once it knows" {
   var ledger = stocked(), out = Effects {}
-  inherited = Frozen.of(part(1, [(0, -3)], shards: [0, 1, 2]))
+  inherited = Frozen.of(part(stocked(), 1, [(0, -3)], shards: [0, 1, 2]))
   ledger.prepare(inherited)
   var leader = Leader(0, term, :leaning, ledger)
   leader.tick(edit out)
@@ -106,6 +112,20 @@ test "a new leader votes again for what it inherited, and answers repeats once i
 test "a replaced leader keeps out of what its successor granted" {
   var leader = Leader(0, term, :leaning, stocked())
   leader.hear(:decided(txn(1), :aborted))
-  doomed = Frozen.of(part(2, [(0, -4)], leans_on: [1]))
+  readings: List<Reading> = [Reading { material: 0, count: 7, writer: txn(1) }]
+  doomed = Frozen.of(Part { id: txn(2), shards: [0], readings, changes: Map.of_pairs([(0, -4)]) })
   expect leader.hear(:prepare(doomed, term + 1)) == Effects {}
+}
+
+test "late copies of a lock and a prepare don't put a stale part on top of newer work" {
+  var leader = Leader(0, term, :leaning, stocked())
+  request: ToShard = :lock(Lock { id: txn(1), materials: [0] })
+  leader.hear(request)
+  stale = Frozen.of(part(leader.ledger, 1, [(0, -10)], shards: [0, 1]))
+  leader.hear(:release(txn(1)))  // It has aborted on the other shard.
+  leader.run(2, [(0, -10)])
+
+  leader.hear(request)
+  expect leader.hear(:prepare(stale, term)) == Effects { records: [:abort(txn(1))] }
+  expect leader.ledger.reading(0) == Reading { material: 0, count: 0, writer: txn(2) }
 }

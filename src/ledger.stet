@@ -19,12 +19,16 @@ pub type Ledger {
 
   // Nothing has committed unless all that it read from has.
   claim every part in @committed {
-    every writer in part.leans_on { @outcomes.get(writer) == :committed }
+    every reading in part.readings {
+      if reading.writer is some(writer) { @outcomes.get(writer) == :committed }
+    }
   }
 
   // Nothing that was built on an aborted transaction is left for others to read.
   claim every part in @pending {
-    every writer in part.leans_on { @outcomes.get(writer) != :aborted }
+    every reading in part.readings {
+      if reading.writer is some(writer) { @outcomes.get(writer) != :aborted }
+    }
   }
 
   // A pending transaction is undecided, and is there only once.
@@ -59,21 +63,36 @@ pub fn Ledger.reading(self, material: Material) -> Reading {
   Reading { material, count, writer: @writer(material) }
 }
 
+// Whether the part read what it would read now, except that its writers may since have committed.
+pub fn Ledger.is_current(self, part: Part) -> Bool {
+  part.readings.all(reading => {
+    now = @reading(reading.material)
+    open_writer: TxnId? = if @is_settled(reading) { none } else { reading.writer }
+    now.count == reading.count and now.writer == open_writer
+  })
+}
+
 // Whether everything that the part read from has committed.
 pub fn Ledger.is_supported(self, part: Part) -> Bool {
-  part.leans_on.all(writer => @outcome(writer) == :committed)
+  part.readings.all(reading => @is_settled(reading))
+}
+
+fn Ledger.is_settled(self, reading: Reading) -> Bool {
+  writer = reading.writer else return true
+  @outcome(writer) == :committed
 }
 
 // Something that the part read from, and that has aborted.
 pub fn Ledger.aborted_writer(self, part: Part) -> TxnId? {
-  part.leans_on.first_where(writer => @outcome(writer) == :aborted)
+  reading = try part.readings.first_where(reading => is_undone(reading, @outcomes))
+  reading.writer
 }
 
 // Exposes the part's changes to later transactions.
 // allow(slow-guard): few parts are pending, and a mistake in the protocol has to stop here.
 pub fn Ledger.prepare(edit self, take part: Part) {
   require @outcome(part.id) is none and not @is_pending(part.id)
-  require not leans_on_abort(part, @outcomes)
+  require @is_current(part)
   claim identical(self, Ledger { ..old self, pending: @pending })
   claim @pending == old @pending + [old part]
 
@@ -107,7 +126,7 @@ fn add_changes(edit counts: Map<Material, Int>, changes: Changes) {
 
 // Whether the part is the root's own, or leans on the root or on one of `fallen`.
 spec fn is_built_on(part: Part, root: TxnId, fallen: [Part]) -> Bool {
-  part.id == root or part.leans_on.has(root) or fallen.any(earlier => part.leans_on.has(earlier.id))
+  part.id == root or part.leans_on(root) or fallen.any(earlier => part.leans_on(earlier.id))
 }
 
 // Aborts the transaction, which needn't be prepared here, and all that's built on it. Returns the
@@ -165,5 +184,9 @@ pub fn Ledger.abort(edit self, id: TxnId) -> ignorable List<Part> {
 }
 
 fn leans_on_abort(part: Part, outcomes: Map<TxnId, Outcome>) -> Bool {
-  part.leans_on.any(writer => outcomes.get(writer) == :aborted)
+  part.readings.any(reading => is_undone(reading, outcomes))
+}
+
+fn is_undone(reading: Reading, outcomes: Map<TxnId, Outcome>) -> Bool {
+  reading.writer is some(writer) and outcomes.get(writer) == :aborted
 }

@@ -1,5 +1,6 @@
-import ./helpers { part, txn }
+import ./helpers { txn }
 import ./locks { Lock }
+import ./transactions { Changes, Part }
 
 // A shard whose replication is delivered by hand.
 type Group { replicas: List<Replica>, in_flight: List<Replication> = [], sent: List<Message> = [] }
@@ -18,9 +19,13 @@ fn Group.collect(edit self, output: Output) {
   @sent.extend(output.messages)
 }
 
-fn Group.submit(edit self, crew: Size, amount: Int, leans_on: [Size] = []) {
-  @collect(@replicas[0].receive(:lock(Lock { id: txn(crew), materials: [0] })))
-  @collect(@replicas[0].receive(:prepare(Frozen.of(part(crew, [(0, amount)], leans_on)), 1)))
+fn Group.submit(edit self, crew: Size, amount: Int) {
+  output = @replicas[0].receive(:lock(Lock { id: txn(crew), materials: [0] }))
+  [:to_crew(_, :granted(grant))] = output.messages else panic("the material is free")
+  changes: Changes = Map.of_pairs([(0, amount)])
+  part = Part { id: txn(crew), shards: [0], readings: grant.readings, changes }
+  @collect(output)
+  @collect(@replicas[0].receive(:prepare(Frozen.of(part), 1)))
 }
 
 fn Group.deliver(edit self, among: [Peer]) {
@@ -48,7 +53,7 @@ fn Group.has_committed(self, crew: Size) -> Bool {
 test "a chain commits once it's replicated, and reaches every replica" {
   var group = Group(3)
   group.submit(1, -3)
-  group.submit(2, -4, leans_on: [1])
+  group.submit(2, -4)
   expect not group.has_committed(1)
   group.run([0, 1, 2])
   expect group.has_committed(1) and group.has_committed(2)
@@ -68,7 +73,7 @@ test "a new leader finishes a part that was replicated, and never sees one that 
   group.submit(1, -3)
   batch = group.in_flight[0]
   _ = group.replicas[batch.to].receive_replication(batch)
-  group.submit(2, -4, leans_on: [1])
+  group.submit(2, -4)
   group.replicas[0].crash()
 
   group.run([1, 2])

@@ -22,12 +22,16 @@ pub data Reading { material: Material, count: Int, writer: TxnId? = none }
 // One shard's share of a transaction.
 pub data Part {
   id: TxnId,
-  shards: List<Shard>,    // every shard that has a part, including this one
-  leans_on: List<TxnId>,  // the writers of the counts that it read on this shard
+  shards: List<Shard>,      // every shard that has a part, including this one
+  readings: List<Reading>,  // what it read on this shard
   changes: Changes,
 }
 
 pub fn Part.change_to(self, material: Material) -> Int { @changes.get(material) else 0 }
+
+pub fn Part.leans_on(self, writer: TxnId) -> Bool {
+  @readings.any(reading => reading.writer == writer)
+}
 
 pub fn shard_of(material: Material, shard_count: Size) -> Shard {
   require shard_count > 0
