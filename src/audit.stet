@@ -2,7 +2,7 @@
 // logic with the nodes.
 import ./history { Attempt, History, Step }
 import ./simulation { Run }
-import ./transactions { Changes, Material, TxnId }
+import ./transactions { Changes, Material, Reading, TxnId }
 import ./workload { Workload }
 
 pub type Violation =
@@ -10,6 +10,8 @@ pub type Violation =
   | reported_early(TxnId)
   | survived_abort(TxnId)
   | aborted_without_cause(TxnId)
+  | wrong_writer(TxnId)
+  | leaned_while_waiting(TxnId)
   | wrong_reading(TxnId)
   | wrong_changes(TxnId)
   | jobs_not_done_once(crew: Size)
@@ -22,6 +24,8 @@ pub Violation is Shown {
       :reported_early(id) => "{id} was reported committed before it and all it read were durable"
       :survived_abort(id) => "{id} committed, though it read from a transaction that aborted"
       :aborted_without_cause(id) => "{id} aborted, though its leaders and all it read were sound"
+      :wrong_writer(id) => "{id} was made to lean on a transaction whose result it didn't read"
+      :leaned_while_waiting(id) => "{id} was shown an undecided result by a shard that should wait"
       :wrong_reading(id) => "{id} committed on counts that no serial order gives"
       :wrong_changes(id) => "{id} didn't make the changes that its job and the stock call for"
       :jobs_not_done_once(crew) => "crew {crew} didn't do each of its jobs exactly once"
@@ -31,7 +35,11 @@ pub Violation is Shown {
 }
 
 pub fn check(workload: Workload, run: Run) {
-  for _, attempt in run.history.attempts { check_outcome(run.history, attempt) }
+  for _, attempt in run.history.attempts {
+    check_writers(run, attempt)
+    check_outcome(run.history, attempt)
+  }
+
   counts = replay(workload, run.history)
   for material, count in counts {
     ledgers = run.ledgers[material % run.ledgers.size]
@@ -39,6 +47,29 @@ pub fn check(workload: Workload, run: Run) {
       fail Violation.wrong_final_count(material)
     }
   }
+}
+
+// A writer's abort excuses its readers' aborts, so a leader's word for who that is won't do.
+fn check_writers(run: Run, attempt: Attempt) {
+  id = attempt.submission.id
+  for grant in attempt.submission.grants {
+    for reading in grant.readings {
+      named = reading.writer else continue
+      if run.mode == :waiting { fail Violation.leaned_while_waiting(id) }
+      writer = run.history.attempts.get(named) else fail Violation.wrong_writer(id)
+      if writer.submitted >= attempt.submitted or not has_written(writer, reading) {
+        fail Violation.wrong_writer(id)
+      }
+    }
+  }
+}
+
+// Whether it changed this material, and left it at this count.
+fn has_written(writer: Attempt, reading: Reading) -> Bool {
+  amount = writer.submission.changes.get(reading.material) else return false
+  writer.submission.grants.any(grant => grant.readings.any(before => {
+    before.material == reading.material and before.count + amount == reading.count
+  }))
 }
 
 fn check_outcome(history: History, attempt: Attempt) {

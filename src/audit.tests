@@ -66,10 +66,40 @@ test "an abort needs a cause, and must take its dependents with it" {
   expect spoiled.violation() == :survived_abort(second)
 }
 
+test "a writer that's unknown, is the reader itself, or didn't leave the count that was read" {
+  var spoiled = sample()
+  Sample { first, second, .. } = sample()
+  spoiled.attempt(second).submission.grants[0].readings[0] = each(
+    Reading { material: 0, count: 6, writer: TxnId { crew: 9, serial: 9 } },
+    Reading { material: 0, count: 6, writer: second },
+    Reading { material: 0, count: 10, writer: first },
+  )
+  expect spoiled.violation() == :wrong_writer(second)
+}
+
+test "an abort isn't excused by a writer that changed some other material" {
+  var spoiled = sample()
+  Sample { first, second, .. } = sample()
+  spoiled.run.history.elections.push(Election { shard: 0, term: 2, step: 999 })
+  for id in [first, second] {
+    spoiled.attempt(id).stored.clear()
+    spoiled.attempt(id).replies = [Reply { outcome: :aborted, step: 1000 }]
+  }
+
+  spoiled.attempt(first).submission.changes = Map.of_pairs([(1, -4)])
+  expect spoiled.violation() == :wrong_writer(second)
+}
+
+test "a waiting shard that shows an undecided result" {
+  var spoiled = sample()
+  spoiled.run.mode = :waiting
+  expect spoiled.violation() == :leaned_while_waiting(spoiled.second)
+}
+
 test "a stale reading" {
   var spoiled = sample()
   second = spoiled.second
-  spoiled.attempt(second).submission.grants[0].readings[0].count = 10
+  spoiled.attempt(second).submission.grants[0].readings[0] = Reading { material: 0, count: 10 }
   expect spoiled.violation() == :wrong_reading(second)
 }
 

@@ -21,6 +21,7 @@ pub data Setup {
 } where shards > 0 and replicas > 0
 
 pub data Run {
+  mode: Mode,
   history: History,
   duration: Duration,           // until the last crew heard its last reply
   ledgers: List<List<Ledger>>,  // by shard, and then by replica
@@ -71,7 +72,7 @@ pub fn watch(setup: Setup, mode: Mode, show: fn(Duration, Sighting)) -> Run {
   }
 
   ledgers = world.shards.map(replicas => replicas.map(replica => replica.ledger))
-  Run { history: take world.history, duration: world.last_job_at, ledgers }
+  Run { mode, history: take world.history, duration: world.last_job_at, ledgers }
 }
 
 fn World.new(setup: Setup, mode: Mode) -> World {

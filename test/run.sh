@@ -21,6 +21,10 @@ done
 run --seed 957 --crews 15 --jobs 6 --stock 5 --replicas 4 --hop 1us --repeats 100 --failures 80
 grep -Eq '^transactions +[0-9]{1,3} ' out
 
+# Here late copies of a lock and a prepare once put an aborted transaction on top of newer work.
+run --seed 1633 --crews 10 --jobs 9 --materials 6 --hop 1us --replication 3ms --loss 40 \
+  --repeats 100 --failures 20
+
 # With the default delays and no failures, leaning saves most of the time, and nothing aborts.
 run --failures 0
 grep -Eq '^Time saved: .* or [89][0-9]\.[0-9]%' out
