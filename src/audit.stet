@@ -16,6 +16,7 @@ pub type Violation =
   | wrong_changes(TxnId)
   | jobs_not_done_once(crew: Size)
   | wrong_final_count(Material)
+  | replica_disagrees(TxnId)
 
 pub Violation is Shown {
   fn text(self) -> Text {
@@ -23,13 +24,14 @@ pub Violation is Shown {
       :no_single_answer(id) => "{id} got no answer, or two that differ"
       :reported_early(id) => "{id} was reported committed before it and all it read were durable"
       :survived_abort(id) => "{id} committed, though it read from a transaction that aborted"
-      :aborted_without_cause(id) => "{id} aborted, though its leaders and all it read were sound"
+      :aborted_without_cause(id) => "{id} aborted, though it lost no part and all it read was sound"
       :wrong_writer(id) => "{id} was made to lean on a transaction whose result it didn't read"
       :leaned_while_waiting(id) => "{id} was shown an undecided result by a shard that should wait"
       :wrong_reading(id) => "{id} committed on counts that no serial order gives"
       :wrong_changes(id) => "{id} didn't make the changes that its job and the stock call for"
       :jobs_not_done_once(crew) => "crew {crew} didn't do each of its jobs exactly once"
       :wrong_final_count(material) => "a replica's final count of material {material} is wrong"
+      :replica_disagrees(id) => "a replica's ledger doesn't end with the answer that {id} was given"
     }
   }
 }
@@ -47,6 +49,8 @@ pub fn check(workload: Workload, run: Run) {
       fail Violation.wrong_final_count(material)
     }
   }
+
+  for _, attempt in run.history.attempts { check_replicas(run, attempt) }
 }
 
 // A writer's abort excuses its readers' aborts, so a leader's word for who that is won't do.
@@ -82,17 +86,33 @@ fn check_outcome(history: History, attempt: Attempt) {
   has_read_abort = attempt.writers().any(writer => history.attempts[writer].outcome() == :aborted)
   match first.outcome {
     :committed => if has_read_abort { fail Violation.survived_abort(id) }
-    :aborted => if not has_read_abort and not has_lost_leader(history, attempt, first.step) {
+    :aborted => if not has_read_abort and not has_lost_part(history, attempt, first.step) {
       fail Violation.aborted_without_cause(id)
     }
   }
 }
 
-// Whether a leader that granted it a lock had been replaced by this step.
-fn has_lost_leader(history: History, attempt: Attempt, step: Step) -> Bool {
-  attempt.submission.grants.any(grant => history.elections.any(election => {
-    election.shard == grant.shard and election.term > grant.term and election.step < step
-  }))
+// Whether one of its parts never became durable, on a shard that had replaced the leader that
+// granted its lock by this step. A durable part has to outlast its leader.
+fn has_lost_part(history: History, attempt: Attempt, step: Step) -> Bool {
+  attempt.submission.grants.any(grant => {
+    not attempt.stored.has(grant.shard) and history.elections.any(election => {
+      election.shard == grant.shard and election.term > grant.term and election.step < step
+    })
+  })
+}
+
+// Every replica of its shards has to have committed it if that was the answer, and otherwise none.
+fn check_replicas(run: Run, attempt: Attempt) {
+  id = attempt.submission.id
+  for grant in attempt.submission.grants {
+    for ledger in run.ledgers[grant.shard] {
+      has_committed = ledger.outcome(id) == :committed
+      if ledger.is_pending(id) or has_committed != (attempt.outcome() == :committed) {
+        fail Violation.replica_disagrees(id)
+      }
+    }
+  }
 }
 
 // Runs the committed transactions one at a time, and returns the final counts. Each was submitted

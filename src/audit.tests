@@ -49,6 +49,13 @@ test "a reply for a part that was never durable" {
   expect spoiled.violation() == :reported_early(first)
 }
 
+test "a transaction that's never answered" {
+  var spoiled = sample()
+  first = spoiled.first
+  spoiled.attempt(first).replies.clear()
+  expect spoiled.violation() == :no_single_answer(first)
+}
+
 test "an answer that's taken back" {
   var spoiled = sample()
   first = spoiled.first
@@ -59,11 +66,23 @@ test "an answer that's taken back" {
 test "an abort needs a cause, and must take its dependents with it" {
   var spoiled = sample()
   Sample { first, second, .. } = sample()
+  spoiled.attempt(first).stored.clear()
   spoiled.attempt(first).replies = [Reply { outcome: :aborted, step: 1000 }]
   spoiled.run.history.elections.push(Election { shard: 1, term: 2, step: 999 })
   expect spoiled.violation() == :aborted_without_cause(first)
   spoiled.run.history.elections.push(Election { shard: 0, term: 2, step: 999 })
   expect spoiled.violation() == :survived_abort(second)
+}
+
+test "a new leader doesn't excuse the abort of a durable part, or one that came before it" {
+  var spoiled = sample()
+  second = spoiled.second
+  spoiled.attempt(second).replies = [Reply { outcome: :aborted, step: 1000 }]
+  is_durable = each(true, false)
+  if not is_durable { spoiled.attempt(second).stored.clear() }
+  step: Step = if is_durable { 999 } else { 1001 }
+  spoiled.run.history.elections.push(Election { shard: 0, term: 2, step })
+  expect spoiled.violation() == :aborted_without_cause(second)
 }
 
 test "a writer that's unknown, is the reader itself, or didn't leave the count that was read" {
@@ -127,4 +146,10 @@ test "one replica with a wrong count" {
   var spoiled = sample()
   spoiled.run.ledgers[0][2] = Ledger(Map.of_pairs([(0, 6)]))
   expect spoiled.violation() == :wrong_final_count(0)
+}
+
+test "one replica with the right count, but without the commits" {
+  var spoiled = sample()
+  spoiled.run.ledgers[0][2] = Ledger(Map.of_pairs([(0, 2)]))
+  expect spoiled.violation() == :replica_disagrees(spoiled.first)
 }
