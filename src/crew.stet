@@ -102,13 +102,25 @@ fn Crew.requests(self) -> List<Message> {
 
 // The whole job if there's stock for it, and otherwise nothing.
 fn Crew.changes(self) -> Changes {
-  job = @jobs[@jobs_done]
-  readings = @grants.flat_map(grant => grant.readings)
-  if readings.all(reading => reading.count + job[reading.material] >= 0) { job } else { Map() }
+  if @is_in_stock() { @jobs[@jobs_done] } else { Map() }
+}
+
+fn Crew.is_in_stock(self) -> Bool {
+  @grants.all(grant => @jobs[@jobs_done].all((material, amount) => {
+    not @is_on(material, grant.shard) or count_in(grant, material) + amount >= 0
+  }))
+}
+
+fn count_in(grant: Grant, material: Material) -> Int {
+  found = grant.readings.first_where(reading => reading.material == material)
+  reading = found else panic("a grant has a reading of each material that was asked for")
+  reading.count
 }
 
 fn Crew.part(self, grant: Grant) -> Part {
+  proved require @grants.has(grant)
+
   var changes = @changes()
   changes.retain((material, _) => @is_on(material, grant.shard))
-  Part { id: @id(), shards: @route(), readings: grant.readings, changes }
+  Part(@id(), @route(), grant.readings, changes)
 }

@@ -13,7 +13,7 @@ fn granted(shard: Shard, reading: Reading) -> ToCrew {
 }
 
 fn prepare(shard: Shard, reading: Reading, changes: [(Material, Int)]) -> Message {
-  part = Part { id: txn(1), shards: [0, 1], readings: [reading], changes: Map.of_pairs(changes) }
+  part = Part(txn(1), [0, 1], [reading], Map.of_pairs(changes))
   :to_shard(shard, :prepare(Frozen.of(part), 5 + shard))
 }
 

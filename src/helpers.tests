@@ -7,5 +7,5 @@ pub fn txn(crew: Size) -> TxnId { TxnId { crew, serial: 1 } }
 // That transaction's part, if it read its materials from this ledger now.
 pub fn part(ledger: Ledger, crew: Size, changes: [(Material, Int)], shards: [Shard] = [0]) -> Part {
   readings = changes.map(((material, _)) => ledger.reading(material))
-  Part { id: txn(crew), shards, readings, changes: Map.of_pairs(changes) }
+  Part(txn(crew), shards, readings, Map.of_pairs(changes))
 }

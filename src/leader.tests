@@ -113,7 +113,7 @@ test "a replaced leader keeps out of what its successor granted" {
   var leader = Leader(0, term, :leaning, stocked())
   leader.hear(:decided(txn(1), :aborted))
   readings: List<Reading> = [Reading { material: 0, count: 7, writer: txn(1) }]
-  doomed = Frozen.of(Part { id: txn(2), shards: [0], readings, changes: Map.of_pairs([(0, -4)]) })
+  doomed = Frozen.of(Part(txn(2), [0], readings, Map.of_pairs([(0, -4)])))
   expect leader.hear(:prepare(doomed, term + 1)) == Effects {}
 }
 

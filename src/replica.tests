@@ -1,6 +1,6 @@
 import ./helpers { txn }
 import ./locks { Lock }
-import ./transactions { Changes, Part }
+import ./transactions { Part }
 
 // A shard whose replication is delivered by hand.
 type Group { replicas: List<Replica>, in_flight: List<Replication> = [], sent: List<Message> = [] }
@@ -22,8 +22,7 @@ fn Group.collect(edit self, output: Output) {
 fn Group.submit(edit self, crew: Size, amount: Int) {
   output = @replicas[0].receive(:lock(Lock { id: txn(crew), materials: [0] }))
   [:to_crew(_, :granted(grant))] = output.messages else panic("the material is free")
-  changes: Changes = Map.of_pairs([(0, amount)])
-  part = Part { id: txn(crew), shards: [0], readings: grant.readings, changes }
+  part = Part(txn(crew), [0], grant.readings, Map.of_pairs([(0, amount)]))
   @collect(output)
   @collect(@replicas[0].receive(:prepare(Frozen.of(part), 1)))
 }

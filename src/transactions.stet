@@ -20,11 +20,30 @@ pub type Changes = Map<Material, Int>
 pub data Reading { material: Material, count: Int, writer: TxnId? = none }
 
 // One shard's share of a transaction.
-pub data Part {
+pub type Part {
+  pub readonly id: TxnId,
+  pub readonly shards: List<Shard>,      // every shard that has a part, including this one
+  pub readonly readings: List<Reading>,  // what it read on this shard
+  pub readonly changes: Changes,
+}
+  claim is_covered(@changes, @readings)
+
+// Whether each change is to a count that was read, and doesn't take it below zero.
+pub spec fn is_covered(changes: Changes, readings: [Reading]) -> Bool {
+  every material, amount in changes {
+    any reading in readings { reading.material == material and reading.count + amount >= 0 }
+  }
+}
+
+pub fn Part.new(
   id: TxnId,
-  shards: List<Shard>,      // every shard that has a part, including this one
-  readings: List<Reading>,  // what it read on this shard
-  changes: Changes,
+  take shards: List<Shard>,
+  take readings: List<Reading>,
+  take changes: Changes,
+) -> Part {
+  proved require is_covered(changes, readings)
+
+  Part { id, shards, readings, changes }
 }
 
 pub fn Part.change_to(self, material: Material) -> Int { @changes.get(material) else 0 }
