@@ -24,9 +24,57 @@ pub type Crew {
   newest_terms: Map<Shard, Term> = Map(),
   has_sent_this_tick: Bool = false,
 }
+  claim @shard_count > 0
+  claim every grant in @grants { grant.id == TxnId { crew: @number, serial: @serial } }
+
+// What a crew may send.
+spec fn Crew.may_send(self, message: Message) -> Bool {
+  :to_shard(shard, request) = message else return false
+  if request is :release(id) { return id != @id() }
+  job = @jobs.get(@jobs_done) else return false
+  match request {
+    :lock(lock) => lock.id == @id() and every material: Material {
+      lock.materials.has(material) == (job.has(material) and material % @shard_count == shard)
+    }
+    :prepare(part, term) => @has_read(part, shard, term) and @is_share(part, job, shard)
+    else => false
+  }
+}
+
+// The part has every reading of this transaction's grant from that shard, and so every writer.
+spec fn Crew.has_read(self, part: Part, shard: Shard, term: Term) -> Bool {
+  part.id == @id() and any grant in @grants {
+    grant.id == part.id
+      and grant.shard == shard
+      and grant.term == term
+      and grant.readings == part.readings
+  }
+}
+
+// The part names the job's shards, and makes this one's changes unless any shard is short.
+spec fn Crew.is_share(self, part: Part, job: Changes, shard: Shard) -> Bool {
+  names_shards = every named: Shard {
+    part.shards.has(named) == any material, _ in job { material % @shard_count == named }
+  }
+
+  names_shards and every material: Material {
+    is_made = not @is_short(job) and material % @shard_count == shard
+    part.changes.get(material) == if is_made { job.get(material) } else { none }
+  }
+}
+
+spec fn Crew.is_short(self, job: Changes) -> Bool {
+  any grant in @grants {
+    any material, amount in job {
+      material % @shard_count == grant.shard
+        and grant.readings.first_where(reading => reading.material == material) is some(reading)
+        and reading.count + amount < 0
+    }
+  }
+}
 
 pub fn Crew.new(number: Size, shard_count: Size, take jobs: List<Changes>) -> Crew {
-  require jobs.all(job => not job.is_empty())
+  require shard_count > 0 and jobs.all(job => not job.is_empty())
 
   Crew { number, shard_count, jobs }
 }
@@ -36,11 +84,30 @@ pub fn Crew.is_done(self) -> Bool { @jobs_done == @jobs.size }
 // Sends the current request again if it has gone a whole tick without an answer. The first tick
 // starts the first job.
 pub fn Crew.tick(edit self) -> Output {
+  claim every sent in result.messages { @may_send(sent) }
+  claim identical(self, Crew { ..old self, has_sent_this_tick: @has_sent_this_tick })
+
   if replace(edit @has_sent_this_tick, false) { return Output {} }
   Output { messages: @requests() }
 }
 
 pub fn Crew.receive(edit self, message: ToCrew) -> Output {
+  claim every sent in result.messages { @may_send(sent) }
+
+  // A job is done when its transaction commits, and is tried again only when that aborts.
+  claim identical(@jobs, old @jobs) and @number == old @number
+  claim if message is :decided(id, outcome) and id == (old self).id() {
+    @serial == old @serial + 1
+      and @jobs_done == old @jobs_done + if outcome == :committed { 1 } else { 0 }
+  } else {
+    @serial == old @serial and @jobs_done == old @jobs_done
+  }
+
+  // It keeps each grant as it came, until that transaction is over.
+  claim @serial != old @serial
+    or @grants == old @grants
+    or (message is :granted(grant) and @grants == old @grants + [grant])
+
   match message {
     :granted(grant) => @take_grant(grant)
     :decided(id, outcome) => @take_outcome(id, outcome)
@@ -91,6 +158,8 @@ fn Crew.is_on(self, material: Material, shard: Shard) -> Bool {
 
 // What it's waiting to have answered: the next lock, or else all of its parts.
 fn Crew.requests(self) -> List<Message> {
+  claim every sent in result { @may_send(sent) }
+
   if @is_done() { return [] }
   if @route().get(@grants.size) is some(shard) {
     materials = @jobs[@jobs_done].keys().filter(material => @is_on(material, shard))
@@ -102,11 +171,14 @@ fn Crew.requests(self) -> List<Message> {
 
 // The whole job if there's stock for it, and otherwise nothing.
 fn Crew.changes(self) -> Changes {
-  if @is_in_stock() { @jobs[@jobs_done] } else { Map() }
+  job = @jobs[@jobs_done]
+  if @has_stock_for(job) { job } else { Map() }
 }
 
-fn Crew.is_in_stock(self) -> Bool {
-  @grants.all(grant => @jobs[@jobs_done].all((material, amount) => {
+fn Crew.has_stock_for(self, job: Changes) -> Bool {
+  claim result == not @is_short(job)
+
+  @grants.all(grant => job.all((material, amount) => {
     not @is_on(material, grant.shard) or count_in(grant, material) + amount >= 0
   }))
 }
@@ -119,6 +191,8 @@ fn count_in(grant: Grant, material: Material) -> Int {
 
 fn Crew.part(self, grant: Grant) -> Part {
   proved require @grants.has(grant)
+  claim result.id == @id() and result.readings == grant.readings
+  claim @is_share(result, @jobs[@jobs_done], grant.shard)
 
   var changes = @changes()
   changes.retain((material, _) => @is_on(material, grant.shard))
