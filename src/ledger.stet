@@ -1,4 +1,6 @@
 // One shard's counts, and the prepared transactions that are stacked on top of them.
+part proofs/ledger
+
 import ./transactions { Changes, Material, Outcome, Part, Reading, TxnId }
 
 pub type Ledger {
@@ -31,11 +33,82 @@ pub type Ledger {
     }
   }
 
+  // No change takes a count below zero.
+  claim every material: Material {
+    (@counts.get(material) else 0) >= min(0, @start.get(material) else 0)
+  }
+
+  // Each pending part is built on just those below it.
+  claim is_stack(@pending, @counts, @outcomes)
+
   // A pending transaction is undecided, and is there only once.
   claim every part in @pending { not @outcomes.has(part.id) }
   claim every i in 0..@pending.size {
     every j in 0..i { @pending[i].id != @pending[j].id }
   }
+
+  // An outcome never changes.
+  claim every method {
+    every id, outcome in old @outcomes { @outcomes.get(id) == outcome }
+  }
+
+  // A part can't commit before one that it read from, and is aborted along with it.
+  claim every method {
+    every j, part in old @pending {
+      every i in 0..j {
+        earlier = (old @pending)[i]
+        if part.reads_from(earlier) {
+          (@outcomes.get(part.id) != :committed or @outcomes.get(earlier.id) == :committed)
+            and (@outcomes.get(earlier.id) != :aborted or @outcomes.get(part.id) == :aborted)
+        }
+      }
+    }
+  }
+
+spec fn is_stack(parts: [Part], counts: Map<Material, Int>, outcomes: Map<TxnId, Outcome>) -> Bool {
+  every at, part in parts {
+    every reading in part.readings { fits(part, reading, parts[..at], counts, outcomes) }
+  }
+}
+
+// The reading names the newest writer below it, or else none that's undecided. If the part changes
+// that count, it read what those below it leave.
+spec fn fits(
+  part: Part,
+  reading: Reading,
+  below: [Part],
+  counts: Map<Material, Int>,
+  outcomes: Map<TxnId, Outcome>,
+) -> Bool {
+  material = reading.material
+  names_writer = match newest_writer(below, material) {
+    some(writer) => reading.writer == writer
+    none => if reading.writer is some(writer) { outcomes.get(writer) == :committed }
+  }
+
+  names_writer
+    and if part.changes.has(material) {
+      reading.count == (counts.get(material) else 0) + total_change(below, material)
+    }
+}
+
+pub spec fn newest_writer(parts: [Part], material: Material) -> TxnId? {
+  claim (result is none) == every part in parts { not part.changes.has(material) }
+  claim if result is some(id) {
+    any part in parts { part.id == id and part.changes.has(material) }
+  }
+
+  last = parts.last() else return none
+  if last.changes.has(material) {
+    last.id
+  } else {
+    newest_writer(parts[..parts.size - 1], material)
+  }
+}
+
+pub spec fn total_change(parts: [Part], material: Material) -> Int {
+  parts.sum(part => part.changes.get(material) else 0)
+}
 
 pub fn Ledger.new(stock: Map<Material, Int>) -> Ledger {
   claim result.start == stock and result.outcomes.is_empty() and result.pending.is_empty()
@@ -51,6 +124,8 @@ pub fn Ledger.is_pending(self, id: TxnId) -> Bool { @pending.any(part => part.id
 
 // The newest undecided transaction that changes this material.
 pub fn Ledger.writer(self, material: Material) -> TxnId? {
+  claim result == newest_writer(@pending, material) by { newest_is_last(@pending, material) }
+
   @pending.last_where(part => part.changes.has(material))?.id
 }
 
@@ -58,6 +133,8 @@ pub fn Ledger.writer(self, material: Material) -> TxnId? {
 pub fn Ledger.reading(self, material: Material) -> Reading {
   // Nobody sees uncommitted work without being given a writer to depend on.
   claim result.writer is not none or result.count == @count(material)
+  claim result.material == material and result.writer == newest_writer(@pending, material)
+  claim result.count == @count(material) + total_change(@pending, material)
 
   count = @count(material) + @pending.sum(part => part.change_to(material))
   Reading { material, count, writer: @writer(material) }
@@ -108,10 +185,21 @@ pub fn Ledger.commit(edit self, id: TxnId) {
     if part.id == id { @committed == old @committed + [part] } else { @pending.has(part) }
   }
 
+  // No update is lost: each count that it changes is still the one that it read.
+  claim every part in old @pending {
+    every reading in part.readings {
+      if part.id == id and part.changes.has(reading.material) {
+        @count(reading.material) == reading.count + part.change_to(reading.material)
+      }
+    }
+  }
+
   at = @pending.find_where(part => part.id == id) else panic("it's required to be pending")
+  proof reads_nothing_pending(@pending, at, @counts, @outcomes)
   part = @pending.remove(at)
   add_changes(edit @counts, part.changes)
   @outcomes[id] = :committed
+  proof commit_keeps_stack(old @pending, at, old @counts, old @outcomes, @counts, @outcomes)
   @committed = proof_only(@committed + [part])
 }
 
@@ -124,9 +212,10 @@ fn add_changes(edit counts: Map<Material, Int>, changes: Changes) {
   for material, amount in changes { counts.get_or_insert(material, 0) += amount }
 }
 
-// Whether the part is the root's own, or leans on the root or on one of `fallen`.
+// Whether the part is the root's own, or read from one of `fallen`.
 spec fn is_built_on(part: Part, root: TxnId, fallen: [Part]) -> Bool {
-  part.id == root or part.leans_on(root) or fallen.any(earlier => part.leans_on(earlier.id))
+  part.id == root
+    or any earlier in fallen { part.leans_on(earlier.id) and part.reads_from(earlier) }
 }
 
 // Aborts the transaction, which needn't be prepared here, and all that's built on it. Returns the
@@ -149,25 +238,23 @@ pub fn Ledger.abort(edit self, id: TxnId) -> ignorable List<Part> {
       or @outcome(other) == (old self).outcome(other)
   }
 
+  // A part only leans on older ones, so one pass finds them all.
   var undone = List<Part>()
   @outcomes[id] = :aborted
-  while @pending.find_where(part => part.id == id or leans_on_abort(part, @outcomes)) is some(at) {
+  spec all = @pending
+  for at, part in take replace(edit @pending, []) {
     invariant @outcomes.get(id) == :aborted
-    invariant every part in old @pending { @pending.has(part) or undone.has(part) }
-    invariant every part in undone {
-      (old @pending).has(part) and @outcomes.get(part.id) == :aborted
-    }
-
-    invariant every part in @pending { (old @pending).has(part) }
-    invariant every part in @pending { part.id == id or not @outcomes.has(part.id) }
+    invariant every each in all[..at] { @pending.has(each) or undone.has(each) }
+    invariant every each in undone { all[..at].has(each) and @outcomes.get(each.id) == :aborted }
+    invariant every each in @pending { all[..at].has(each) and not @outcomes.has(each.id) }
     invariant every i in 0..@pending.size {
       every j in 0..i { @pending[i].id != @pending[j].id }
     }
 
-    invariant every i, part in undone { is_built_on(part, id, undone[..i]) }
+    invariant every i, each in undone { is_built_on(each, id, undone[..i]) }
     invariant every other: TxnId {
       other == id
-        or undone.any(part => part.id == other)
+        or undone.any(each => each.id == other)
         or @outcomes.get(other) == (old @outcomes).get(other)
     }
 
@@ -175,9 +262,44 @@ pub fn Ledger.abort(edit self, id: TxnId) -> ignorable List<Part> {
       (@outcomes.get(other) == :committed) == ((old @outcomes).get(other) == :committed)
     }
 
-    part = @pending.remove(at)
-    @outcomes[part.id] = :aborted
-    undone.push(part)
+    invariant is_stack(@pending, @counts, old @outcomes)
+
+    // Either a material's newest writer is undone, or none of its writers is.
+    invariant every material: Material {
+      writer = newest_writer(all[..at], material)
+      (writer is some(newest) and @outcomes.get(newest) == :aborted)
+        or (writer == newest_writer(@pending, material)
+          and total_change(all[..at], material) == total_change(@pending, material)
+          and newest_writer(undone, material) is none)
+    }
+
+    invariant every j in 0..at {
+      every i in 0..j {
+        if all[j].reads_from(all[i]) and @outcomes.get(all[i].id) == :aborted {
+          @outcomes.get(all[j].id) == :aborted
+        }
+      }
+    }
+
+    if part.id == id or leans_on_abort(part, @outcomes) {
+      // An aborted writer was below it, and so has just been undone.
+      prove is_built_on(part, id, undone) by {
+        prove every reading in part.readings {
+          if is_undone(reading, @outcomes) {
+            any earlier in undone {
+              reading.writer == earlier.id and earlier.changes.has(reading.material)
+            }
+          }
+        } by {
+          prove fits(part, reading, all[..at], @counts, old @outcomes)
+        }
+      }
+
+      @outcomes[part.id] = :aborted
+      undone.push(part)
+    } else {
+      @pending.push(part)
+    }
   }
 
   undone

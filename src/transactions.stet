@@ -52,6 +52,11 @@ pub fn Part.leans_on(self, writer: TxnId) -> Bool {
   @readings.any(reading => reading.writer == writer)
 }
 
+// Whether it read a material that the other part changes. This doesn't rely on any writer's name.
+pub spec fn Part.reads_from(self, earlier: Part) -> Bool {
+  any reading in @readings { earlier.changes.has(reading.material) }
+}
+
 pub fn shard_of(material: Material, shard_count: Size) -> Shard {
   require shard_count > 0
 
