@@ -15,8 +15,8 @@ pub data Effects {
   events: List<Event> = [],
 }
 
-// How near a pending part is to committing. `yes` includes this shard once it has voted.
-type Ballot { is_durable: Bool, yes: Set<Shard> = Set() }
+// How near a pending part is to committing. `yes` has the other shards' votes.
+type Ballot { is_durable: Bool, has_voted: Bool = false, yes: Set<Shard> = Set() }
 
 pub type Leader {
   shard: Shard,
@@ -27,6 +27,10 @@ pub type Leader {
   ballots: Map<TxnId, Ballot>,                // one for each pending part
   refusals: Map<TxnId, List<Shard>> = Map(),  // those that aren't durable yet, with whom to tell
 }
+  claim every id: TxnId {
+    @ballots.has(id) == any part in @ledger.pending { part.id == id }
+  }
+  claim every id, _ in @refusals { @ledger.outcome(id) is none and not @ballots.has(id) }
 
 // `ledger` has to hold the whole log, all of which is durable.
 pub fn Leader.new(shard: Shard, term: Term, mode: Mode, take ledger: Ledger) -> Leader {
@@ -66,7 +70,7 @@ pub fn Leader.tick(edit self, edit out: Effects) {
   @advance(edit out)
   for _, lock in @locks.held { @send_grant(lock, edit out) }
   for part in @ledger.pending {
-    if @ballots[part.id].yes.has(@shard) { @tell(part.shards, :yes(part.id, @shard), edit out) }
+    if @ballots[part.id].has_voted { @tell(part.shards, :yes(part.id, @shard), edit out) }
   }
 }
 
@@ -112,27 +116,38 @@ fn Leader.count_vote(edit self, id: TxnId, voter: Shard, edit out: Effects) {
 fn Leader.learn_outcome(edit self, id: TxnId, outcome: Outcome, edit out: Effects) {
   match outcome {
     :committed => if @ledger.pending.first_where(part => part.id == id) is some(part) {
-      @ballots[id].yes.extend(part.shards.filter(shard => shard != @shard))
+      @ballots[id].yes.extend(part.shards)
     }
     :aborted => if @ledger.outcome(id) is none { @abort(id, [], :other_shard, edit out) }
   }
 }
 
-// Votes for and commits every part that's ready, and then grants the locks that are free. A part
-// only leans on older ones, so one pass commits a whole chain.
 fn Leader.advance(edit self, edit out: Effects) {
+  @commit_ready(edit out)
+  @grant_locks(edit out)
+}
+
+// Votes for and commits every part that's ready. A part only leans on older ones, so one pass
+// commits a whole chain.
+fn Leader.commit_ready(edit self, edit out: Effects) {
   var at = 0
   while @ledger.pending.get(at) is some(part) {
-    if @may_vote(part) and not @ballots[part.id].yes.has(@shard) {
-      @ballots[part.id].yes.add(@shard)
+    if not @may_vote(part) {
+      at += 1
+      continue
+    }
+
+    if not replace(edit @ballots[part.id].has_voted, true) {
       @tell(part.shards, :yes(part.id, @shard), edit out)
       out.events.push(:voted(part.id))
     }
 
-    is_unanimous = part.shards.all(shard => @ballots[part.id].yes.has(shard))
+    is_unanimous = part.shards.all(shard => shard == @shard or @ballots[part.id].yes.has(shard))
     if is_unanimous { @commit(part.id, edit out) } else { at += 1 }
   }
+}
 
+fn Leader.grant_locks(edit self, edit out: Effects) {
   granted = @locks.grant(material => @mode == :waiting and @ledger.writer(material) is not none)
   for lock in granted {
     @send_grant(lock, edit out)
@@ -146,6 +161,8 @@ fn Leader.may_vote(self, part: Part) -> Bool {
 }
 
 fn Leader.commit(edit self, id: TxnId, edit out: Effects) {
+  proved require @ledger.may_commit(id)
+
   @ledger.commit(id)
   _ = @ballots.swap_remove(id)
   out.records.push(:commit(id))
@@ -156,6 +173,8 @@ fn Leader.commit(edit self, id: TxnId, edit out: Effects) {
 // Turns away a transaction whose lock was lost. Nobody is told until that's durable, because this
 // leader may have been replaced by one that has prepared it.
 fn Leader.refuse(edit self, id: TxnId, shards: [Shard], edit out: Effects) {
+  proved require @is_new(id)
+
   @refusals[id] = shards
   @locks.release(id)
   out.records.push(:abort(id))
@@ -164,12 +183,19 @@ fn Leader.refuse(edit self, id: TxnId, shards: [Shard], edit out: Effects) {
 // Aborts a transaction that's already certain never to commit. That needn't wait for replication.
 // If it did, new work would pile onto the transaction's other parts as fast as it was undone.
 fn Leader.abort(edit self, id: TxnId, shards: [Shard], cause: Cause, edit out: Effects) {
+  proved require @ledger.outcome(id) is none
+
   out.records.push(:abort(id))
   @undo(id, shards, cause, edit out)
 }
 
 fn Leader.undo(edit self, id: TxnId, shards: [Shard], cause: Cause, edit out: Effects) {
+  proved require @ledger.outcome(id) is none
+
   undone = @ledger.abort(id)
+  _ = @refusals.swap_remove(id)
+  close_ballots(edit @ballots, undone)
+
   @announce_abort(id, shards, cause, edit out)
   for part in undone {
     if part.id == id { continue }
@@ -178,13 +204,23 @@ fn Leader.undo(edit self, id: TxnId, shards: [Shard], cause: Cause, edit out: Ef
   }
 }
 
+fn close_ballots(edit ballots: Map<TxnId, Ballot>, parts: [Part]) {
+  claim every id: TxnId {
+    if any part in parts { part.id == id } {
+      not ballots.has(id)
+    } else {
+      identical(ballots.get(id), (old ballots).get(id))
+    }
+  }
+
+  for part in parts { _ = ballots.swap_remove(part.id) }
+}
+
 fn Leader.announce_abort(edit self, id: TxnId, shards: [Shard], cause: Cause, edit out: Effects) {
   @locks.release(id)
   @tell(shards, :decided(id, :aborted), edit out)
   @reply_if_decided(id, edit out)
   out.events.push(:aborted(id, cause))
-  _ = @ballots.swap_remove(id)
-  _ = @refusals.swap_remove(id)
 }
 
 // This is the only place where a crew is told an outcome.

@@ -140,8 +140,23 @@ pub fn Ledger.reading(self, material: Material) -> Reading {
   Reading { material, count, writer: @writer(material) }
 }
 
+// Whether the part is new here, and is built on just what's pending.
+pub spec fn Ledger.may_prepare(self, part: Part) -> Bool {
+  @outcome(part.id) is none and not @is_pending(part.id) and @fits_on_top(part)
+}
+
+pub spec fn Ledger.fits_on_top(self, part: Part) -> Bool {
+  every reading in part.readings {
+    open_writer: TxnId? = if @is_settled(reading) { none } else { reading.writer }
+    reading.count == @count(reading.material) + total_change(@pending, reading.material)
+      and open_writer == newest_writer(@pending, reading.material)
+  }
+}
+
 // Whether the part read what it would read now, except that its writers may since have committed.
 pub fn Ledger.is_current(self, part: Part) -> Bool {
+  claim result == @fits_on_top(part)
+
   part.readings.all(reading => {
     now = @reading(reading.material)
     open_writer: TxnId? = if @is_settled(reading) { none } else { reading.writer }
@@ -166,24 +181,27 @@ pub fn Ledger.aborted_writer(self, part: Part) -> TxnId? {
 }
 
 // Exposes the part's changes to later transactions.
-// allow(slow-guard): few parts are pending, and a mistake in the protocol has to stop here.
 pub fn Ledger.prepare(edit self, take part: Part) {
-  require @outcome(part.id) is none and not @is_pending(part.id)
-  require @is_current(part)
+  proved require @may_prepare(part)
   claim identical(self, Ledger { ..old self, pending: @pending })
   claim @pending == old @pending + [old part]
 
   @pending.push(part)
 }
 
-// allow(slow-guard): it searches the pending parts anyway.
+pub fn Ledger.may_commit(self, id: TxnId) -> Bool {
+  @pending.any(part => part.id == id and @is_supported(part))
+}
+
 pub fn Ledger.commit(edit self, id: TxnId) {
-  require @pending.any(part => part.id == id and @is_supported(part))
+  proved require @may_commit(id)
   claim @outcome(id) == :committed and identical(@start, old @start)
   claim every other: TxnId { other == id or @outcome(other) == (old self).outcome(other) }
   claim every part in old @pending {
     if part.id == id { @committed == old @committed + [part] } else { @pending.has(part) }
   }
+
+  claim every part in @pending { (old @pending).has(part) }
 
   // No update is lost: each count that it changes is still the one that it read.
   claim every part in old @pending {
@@ -221,7 +239,7 @@ spec fn is_built_on(part: Part, root: TxnId, fallen: [Part]) -> Bool {
 // Aborts the transaction, which needn't be prepared here, and all that's built on it. Returns the
 // parts that were undone, each after the one that brought it down.
 pub fn Ledger.abort(edit self, id: TxnId) -> ignorable List<Part> {
-  require @outcome(id) != :committed
+  proved require @outcome(id) != :committed
   claim @outcome(id) == :aborted
   claim identical(self, Ledger { ..old self, pending: @pending, outcomes: @outcomes })
 

@@ -80,7 +80,20 @@ fn Replica.finish_step(edit self, take effects: Effects) -> Output {
   Output { messages: effects.messages, replication: @raft.take_messages(), events: effects.events }
 }
 
+// Whether the record can come next. A leader is proved to keep to this in its own ledger, but the
+// log that brings its records here is only tested.
+fn may_apply(ledger: Ledger, record: Record) -> Bool {
+  match record {
+    :prepare(part) =>
+      ledger.outcome(part.id) is none and not ledger.is_pending(part.id) and ledger.is_current(part)
+    :commit(id) => ledger.may_commit(id)
+    :abort(id) => ledger.outcome(id) != :committed
+  }
+}
+
 fn Replica.apply(edit self, record: Record, edit effects: Effects) {
+  if not may_apply(@ledger, record) { panic("the log has a record that no leader could have made") }
+
   match record {
     :prepare(part) => {
       @ledger.prepare(part)
