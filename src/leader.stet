@@ -26,16 +26,96 @@ pub type Leader {
   locks: Locks,
   ballots: Map<TxnId, Ballot>,                // one for each pending part
   refusals: Map<TxnId, List<Shard>> = Map(),  // those that aren't durable yet, with whom to tell
+
+  inherited: ProofOnly<Ledger>,
+  heard: ProofOnly<List<ToShard>> = proof_only([]),
+  durable: ProofOnly<List<Record>> = proof_only([]),  // those that it was told are
 }
+  // It commits only a durable part, for which every other shard has said yes.
+  claim every part in @ledger.committed {
+    @inherited.outcome(part.id) == :committed
+      or (is_stored(part.id, @inherited, @durable)
+        and every shard in part.shards { shard == @shard or has_agreed(shard, part.id, @heard) })
+  }
+
+  // A ballot records only what has happened.
+  claim every id, ballot in @ballots {
+    (if ballot.is_durable { is_stored(id, @inherited, @durable) })
+      and every voter in ballot.yes { has_agreed(voter, id, @heard) }
+  }
+  claim every part in @ledger.pending {
+    if @ballots.get(part.id) is some(ballot) and ballot.has_voted {
+      ballot.is_durable and @ledger.is_supported(part)
+    }
+  }
+
   claim every id: TxnId {
     @ballots.has(id) == any part in @ledger.pending { part.id == id }
   }
   claim every id, _ in @refusals { @ledger.outcome(id) is none and not @ballots.has(id) }
 
+spec fn is_stored(id: TxnId, inherited: Ledger, durable: [Record]) -> Bool {
+  inherited.is_pending(id) or any record in durable { record is :prepare(part) and part.id == id }
+}
+
+// Another leader's word that it has committed stands for all the votes.
+spec fn has_agreed(voter: Shard, id: TxnId, heard: [ToShard]) -> Bool {
+  heard.has(:yes(id, voter)) or heard.has(:decided(id, :committed))
+}
+
+// Whether every message that has been added since `before` is true of this leader.
+spec fn Leader.stands_by(self, before: Effects, after: Effects) -> Bool {
+  every sent in after.messages {
+    was_sent(sent, before) or is_outcome(sent, @ledger) or @is_vote(sent) or @is_grant(sent)
+  }
+}
+
+// The same, where all that's been added is outcomes.
+spec fn adds_outcomes(before: Effects, after: Effects, ledger: Ledger) -> Bool {
+  every sent in after.messages { was_sent(sent, before) or is_outcome(sent, ledger) }
+}
+
+spec fn was_sent(message: Message, out: Effects) -> Bool {
+  any sent in out.messages { identical(sent, message) }
+}
+
+// An outcome is told only as the ledger has it.
+spec fn is_outcome(message: Message, ledger: Ledger) -> Bool {
+  match message {
+    :to_crew(crew, :decided(id, outcome)) => crew == id.crew and ledger.outcome(id) == outcome
+    :to_shard(_, :decided(id, outcome)) => ledger.outcome(id) == outcome
+    else => false
+  }
+}
+
+// A yes is for a part that's durable, and has seen all that it read from commit.
+spec fn Leader.is_vote(self, message: Message) -> Bool {
+  :to_shard(_, :yes(id, voter)) = message else return false
+  voter == @shard
+    and is_stored(id, @inherited, @durable)
+    and (@ledger.outcome(id) == :committed or @ledger.may_commit(id))
+}
+
+// A grant goes to a lock's holder, with the ledger's reading of each of its materials.
+spec fn Leader.is_grant(self, message: Message) -> Bool {
+  :to_crew(crew, :granted(grant)) = message else return false
+  lock = @locks.held.get(grant.id) else return false
+  crew == grant.id.crew
+    and grant.shard == @shard
+    and grant.term == @term
+    and grant.readings.size == lock.materials.size
+    and every at, reading in grant.readings {
+      reading.material == lock.materials[at] and @ledger.gives(reading)
+    }
+}
+
 // `ledger` has to hold the whole log, all of which is durable.
 pub fn Leader.new(shard: Shard, term: Term, mode: Mode, take ledger: Ledger) -> Leader {
+  claim identical(result.ledger, ledger) and identical(result.inherited, ledger)
+  claim result.term == term and result.heard.is_empty() and result.durable.is_empty()
+
   ballots = Map.of(ledger.pending, part => (part.id, Ballot { is_durable: true }))
-  Leader { shard, term, mode, ledger, locks: Locks(), ballots }
+  Leader { shard, term, mode, inherited: proof_only(ledger), ledger, locks: Locks(), ballots }
 }
 
 pub fn Leader.is_idle(self) -> Bool {
@@ -43,6 +123,10 @@ pub fn Leader.is_idle(self) -> Bool {
 }
 
 pub fn Leader.receive(edit self, message: ToShard, edit out: Effects) {
+  claim @stands_by(old out, out)
+  claim identical(@heard, old @heard + [message]) and identical(@durable, old @durable)
+
+  @heard = proof_only(@heard + [message])
   match message {
     :lock(lock) => if @is_new(lock.id) { @locks.request(lock) }
     :prepare(part, granted_in) => @prepare(part, granted_in, edit out)
@@ -51,25 +135,41 @@ pub fn Leader.receive(edit self, message: ToShard, edit out: Effects) {
     :decided(id, outcome) => @learn_outcome(id, outcome, edit out)
   }
 
+  prove adds_outcomes(old out, out, @ledger)
   @advance(edit out)
 }
 
 // Hears that one of its own records has become durable.
 pub fn Leader.note_durable(edit self, record: Record, edit out: Effects) {
+  claim @stands_by(old out, out)
+  claim identical(@durable, old @durable + [record]) and identical(@heard, old @heard)
+
+  @durable = proof_only(@durable + [record])
   match record {
     :prepare(part) => if edit @ballots.get(part.id) is some(ballot) { ballot.is_durable = true }
     :abort(id) => if @refusals.get(id) is some(shards) { @undo(id, shards, :lock_lost, edit out) }
     :commit(_) => {}
   }
 
+  prove adds_outcomes(old out, out, @ledger)
   @advance(edit out)
 }
 
 // Repeats whatever hasn't been answered, in case it was lost.
 pub fn Leader.tick(edit self, edit out: Effects) {
+  claim @stands_by(old out, out)
+  claim identical(@heard, old @heard) and identical(@durable, old @durable)
+
   @advance(edit out)
-  for _, lock in @locks.held { @send_grant(lock, edit out) }
+  for _, lock in @locks.held {
+    invariant @stands_by(old out, out)
+
+    @send_grant(lock, edit out)
+  }
+
   for part in @ledger.pending {
+    invariant @stands_by(old out, out)
+
     if @ballots[part.id].has_voted { @tell(part.shards, :yes(part.id, @shard), edit out) }
   }
 }
@@ -103,6 +203,8 @@ fn Leader.prepare(edit self, part: Frozen<Part>, granted_in: Term, edit out: Eff
 }
 
 fn Leader.count_vote(edit self, id: TxnId, voter: Shard, edit out: Effects) {
+  proved require @heard.has(:yes(id, voter))
+
   if edit @ballots.get(id) is some(ballot) {
     ballot.yes.add(voter)
   } else if @ledger.outcome(id) is some(outcome) {
@@ -114,6 +216,8 @@ fn Leader.count_vote(edit self, id: TxnId, voter: Shard, edit out: Effects) {
 }
 
 fn Leader.learn_outcome(edit self, id: TxnId, outcome: Outcome, edit out: Effects) {
+  proved require @heard.has(:decided(id, outcome))
+
   match outcome {
     :committed => if @ledger.pending.first_where(part => part.id == id) is some(part) {
       @ballots[id].yes.extend(part.shards)
@@ -122,7 +226,17 @@ fn Leader.learn_outcome(edit self, id: TxnId, outcome: Outcome, edit out: Effect
   }
 }
 
+spec fn only_commits(before: Ledger, after: Ledger) -> Bool {
+  every id: TxnId {
+    after.outcome(id) == before.outcome(id)
+      or (before.outcome(id) is none and after.outcome(id) == :committed)
+  }
+}
+
 fn Leader.advance(edit self, edit out: Effects) {
+  claim identical(self, Leader { ..old self, ledger: @ledger, ballots: @ballots, locks: @locks })
+  claim only_commits(old @ledger, @ledger) and @stands_by(old out, out)
+
   @commit_ready(edit out)
   @grant_locks(edit out)
 }
@@ -130,8 +244,19 @@ fn Leader.advance(edit self, edit out: Effects) {
 // Votes for and commits every part that's ready. A part only leans on older ones, so one pass
 // commits a whole chain.
 fn Leader.commit_ready(edit self, edit out: Effects) {
+  claim identical(self, Leader { ..old self, ledger: @ledger, ballots: @ballots })
+  claim only_commits(old @ledger, @ledger)
+  claim every sent in out.messages {
+    was_sent(sent, old out) or is_outcome(sent, @ledger) or @is_vote(sent)
+  }
+
   var at = 0
   while @ledger.pending.get(at) is some(part) {
+    invariant only_commits(old @ledger, @ledger)
+    invariant every sent in out.messages {
+      was_sent(sent, old out) or is_outcome(sent, @ledger) or @is_vote(sent)
+    }
+
     if not @may_vote(part) {
       at += 1
       continue
@@ -148,6 +273,9 @@ fn Leader.commit_ready(edit self, edit out: Effects) {
 }
 
 fn Leader.grant_locks(edit self, edit out: Effects) {
+  claim identical(self, Leader { ..old self, locks: @locks })
+  claim every sent in out.messages { was_sent(sent, old out) or @is_grant(sent) }
+
   granted = @locks.grant(material => @mode == :waiting and @ledger.writer(material) is not none)
   for lock in granted {
     @send_grant(lock, edit out)
@@ -161,7 +289,18 @@ fn Leader.may_vote(self, part: Part) -> Bool {
 }
 
 fn Leader.commit(edit self, id: TxnId, edit out: Effects) {
-  proved require @ledger.may_commit(id)
+  proved require @ledger.may_commit(id) and is_stored(id, @inherited, @durable)
+  proved require every part in @ledger.pending {
+    every shard in part.shards {
+      part.id != id or shard == @shard or has_agreed(shard, id, @heard)
+    }
+  }
+
+  claim identical(self, Leader { ..old self, ledger: @ledger, ballots: @ballots })
+  claim only_commits(old @ledger, @ledger) and adds_outcomes(old out, out, @ledger)
+  claim every sent: Message {
+    if (old self).is_vote(sent) { @is_vote(sent) }
+  }
 
   @ledger.commit(id)
   _ = @ballots.swap_remove(id)
@@ -191,13 +330,18 @@ fn Leader.abort(edit self, id: TxnId, shards: [Shard], cause: Cause, edit out: E
 
 fn Leader.undo(edit self, id: TxnId, shards: [Shard], cause: Cause, edit out: Effects) {
   proved require @ledger.outcome(id) is none
+  claim adds_outcomes(old out, out, @ledger)
 
   undone = @ledger.abort(id)
   _ = @refusals.swap_remove(id)
   close_ballots(edit @ballots, undone)
 
+  spec settled = self
   @announce_abort(id, shards, cause, edit out)
   for part in undone {
+    invariant identical(self, Leader { ..settled, locks: @locks })
+    invariant adds_outcomes(old out, out, @ledger)
+
     if part.id == id { continue }
     writer = @ledger.aborted_writer(part) else panic("only what leans on an abort is undone")
     @announce_abort(part.id, part.shards, :leaned_on(writer), edit out)
@@ -217,6 +361,10 @@ fn close_ballots(edit ballots: Map<TxnId, Ballot>, parts: [Part]) {
 }
 
 fn Leader.announce_abort(edit self, id: TxnId, shards: [Shard], cause: Cause, edit out: Effects) {
+  proved require @ledger.outcome(id) == :aborted
+  claim identical(self, Leader { ..old self, locks: @locks })
+  claim adds_outcomes(old out, out, @ledger)
+
   @locks.release(id)
   @tell(shards, :decided(id, :aborted), edit out)
   @reply_if_decided(id, edit out)
@@ -236,6 +384,11 @@ fn Leader.send_grant(self, lock: Lock, edit out: Effects) {
 }
 
 fn Leader.tell(self, shards: [Shard], message: ToShard, edit out: Effects) {
+  claim identical(out, Effects { ..old out, messages: out.messages })
+  claim every sent in out.messages {
+    was_sent(sent, old out) or (sent is :to_shard(_, told) and identical(told, message))
+  }
+
   for shard in shards {
     if shard != @shard { out.messages.push(:to_shard(shard, message)) }
   }

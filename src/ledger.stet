@@ -8,7 +8,7 @@ pub type Ledger {
   pub readonly pending: List<Part> = [],    // prepared and undecided, oldest first
   outcomes: Map<TxnId, Outcome> = Map(),
   start: ProofOnly<Map<Material, Int>>,
-  committed: ProofOnly<List<Part>> = proof_only([]),
+  pub readonly committed: ProofOnly<List<Part>> = proof_only([]),
 }
   // The counts are the starting counts plus exactly the committed changes, each made once.
   claim every material: Material {
@@ -129,12 +129,17 @@ pub fn Ledger.writer(self, material: Material) -> TxnId? {
   @pending.last_where(part => part.changes.has(material))?.id
 }
 
+// Whether it's the committed count plus the pending changes, and names the newest of those.
+pub spec fn Ledger.gives(self, reading: Reading) -> Bool {
+  reading.count == @count(reading.material) + total_change(@pending, reading.material)
+    and reading.writer == newest_writer(@pending, reading.material)
+}
+
 // The count that the next transaction sees, which includes every prepared change.
 pub fn Ledger.reading(self, material: Material) -> Reading {
   // Nobody sees uncommitted work without being given a writer to depend on.
   claim result.writer is not none or result.count == @count(material)
-  claim result.material == material and result.writer == newest_writer(@pending, material)
-  claim result.count == @count(material) + total_change(@pending, material)
+  claim result.material == material and @gives(result)
 
   count = @count(material) + @pending.sum(part => part.change_to(material))
   Reading { material, count, writer: @writer(material) }
@@ -147,9 +152,7 @@ pub spec fn Ledger.may_prepare(self, part: Part) -> Bool {
 
 pub spec fn Ledger.fits_on_top(self, part: Part) -> Bool {
   every reading in part.readings {
-    open_writer: TxnId? = if @is_settled(reading) { none } else { reading.writer }
-    reading.count == @count(reading.material) + total_change(@pending, reading.material)
-      and open_writer == newest_writer(@pending, reading.material)
+    @gives(if @is_settled(reading) { Reading { ..reading, writer: none } } else { reading })
   }
 }
 
@@ -198,7 +201,7 @@ pub fn Ledger.commit(edit self, id: TxnId) {
   claim @outcome(id) == :committed and identical(@start, old @start)
   claim every other: TxnId { other == id or @outcome(other) == (old self).outcome(other) }
   claim every part in old @pending {
-    if part.id == id { @committed == old @committed + [part] } else { @pending.has(part) }
+    if part.id == id { identical(@committed, old @committed + [part]) } else { @pending.has(part) }
   }
 
   claim every part in @pending { (old @pending).has(part) }
