@@ -54,6 +54,16 @@ pub type Leader {
   }
   claim every id, _ in @refusals { @ledger.outcome(id) is none and not @ballots.has(id) }
 
+  // An outcome never changes.
+  claim every method {
+    every id: TxnId {
+      (old @ledger).outcome(id) is none or @ledger.outcome(id) == (old @ledger).outcome(id)
+    }
+  }
+  claim every method {
+    @shard == old @shard and @term == old @term and identical(@inherited, old @inherited)
+  }
+
 spec fn is_stored(id: TxnId, inherited: Ledger, durable: [Record]) -> Bool {
   inherited.is_pending(id) or any record in durable { record is :prepare(part) and part.id == id }
 }
@@ -109,6 +119,23 @@ spec fn Leader.is_grant(self, message: Message) -> Bool {
     }
 }
 
+spec fn Leader.is_welcome(self, part: Part, granted_in: Term) -> Bool {
+  granted_in == @term
+    and @locks.held.has(part.id)
+    and not @refusals.has(part.id)
+    and @ledger.may_prepare(part)
+}
+
+spec fn has_aborted(id: TxnId, before: Ledger, after: Ledger) -> Bool {
+  before.outcome(id) != :aborted and after.outcome(id) == :aborted
+}
+
+spec fn leans_on_abort(part: Part, ledger: Ledger) -> Bool {
+  any reading in part.readings {
+    reading.writer is some(writer) and ledger.outcome(writer) == :aborted
+  }
+}
+
 // `ledger` has to hold the whole log, all of which is durable.
 pub fn Leader.new(shard: Shard, term: Term, mode: Mode, take ledger: Ledger) -> Leader {
   claim identical(result.ledger, ledger) and identical(result.inherited, ledger)
@@ -125,6 +152,32 @@ pub fn Leader.is_idle(self) -> Bool {
 pub fn Leader.receive(edit self, message: ToShard, edit out: Effects) {
   claim @stands_by(old out, out)
   claim identical(@heard, old @heard + [message]) and identical(@durable, old @durable)
+
+  // It aborts only what another shard has aborted, or what leans on an abort.
+  claim every id: TxnId {
+    if has_aborted(id, old @ledger, @ledger) {
+      match message {
+        :decided(root, :aborted) => id == root
+          or any part in old @ledger.pending { part.id == id and leans_on_abort(part, @ledger) }
+        :prepare(part, _) =>
+          id == part.id and (old self).is_new(id) and leans_on_abort(part, old @ledger)
+        else => false
+      }
+    }
+  }
+
+  // It prepares a part just when that's new and current, and holds a lock from this term.
+  claim every id: TxnId {
+    if not (old @ledger).is_pending(id) and @ledger.is_pending(id) {
+      message is :prepare(part, granted_in)
+        and part.id == id
+        and (old self).is_welcome(part, granted_in)
+    }
+  }
+
+  claim if message is :prepare(part, granted_in) and (old self).is_welcome(part, granted_in) {
+    any record in out.records { record is :prepare(logged) and identical(logged, part) }
+  }
 
   @heard = proof_only(@heard + [message])
   match message {
@@ -144,6 +197,13 @@ pub fn Leader.note_durable(edit self, record: Record, edit out: Effects) {
   claim @stands_by(old out, out)
   claim identical(@durable, old @durable + [record]) and identical(@heard, old @heard)
 
+  // A refusal takes effect only now that it's durable, and undoes nothing that was prepared.
+  claim every id: TxnId {
+    if has_aborted(id, old @ledger, @ledger) {
+      record == :abort(id) and not (old @ledger).is_pending(id)
+    }
+  }
+
   @durable = proof_only(@durable + [record])
   match record {
     :prepare(part) => if edit @ballots.get(part.id) is some(ballot) { ballot.is_durable = true }
@@ -159,6 +219,7 @@ pub fn Leader.note_durable(edit self, record: Record, edit out: Effects) {
 pub fn Leader.tick(edit self, edit out: Effects) {
   claim @stands_by(old out, out)
   claim identical(@heard, old @heard) and identical(@durable, old @durable)
+  claim only_commits(old @ledger, @ledger)
 
   @advance(edit out)
   for _, lock in @locks.held {
@@ -230,12 +291,18 @@ spec fn only_commits(before: Ledger, after: Ledger) -> Bool {
   every id: TxnId {
     after.outcome(id) == before.outcome(id)
       or (before.outcome(id) is none and after.outcome(id) == :committed)
-  }
+  } and every part in after.pending { before.is_pending(part.id) }
+}
+
+spec fn only_adds_records(before: Effects, after: Effects) -> Bool {
+  before.records.size <= after.records.size
+    and every at, record in before.records { identical(after.records[at], record) }
 }
 
 fn Leader.advance(edit self, edit out: Effects) {
   claim identical(self, Leader { ..old self, ledger: @ledger, ballots: @ballots, locks: @locks })
   claim only_commits(old @ledger, @ledger) and @stands_by(old out, out)
+  claim only_adds_records(old out, out)
 
   @commit_ready(edit out)
   @grant_locks(edit out)
@@ -245,14 +312,14 @@ fn Leader.advance(edit self, edit out: Effects) {
 // commits a whole chain.
 fn Leader.commit_ready(edit self, edit out: Effects) {
   claim identical(self, Leader { ..old self, ledger: @ledger, ballots: @ballots })
-  claim only_commits(old @ledger, @ledger)
+  claim only_commits(old @ledger, @ledger) and only_adds_records(old out, out)
   claim every sent in out.messages {
     was_sent(sent, old out) or is_outcome(sent, @ledger) or @is_vote(sent)
   }
 
   var at = 0
   while @ledger.pending.get(at) is some(part) {
-    invariant only_commits(old @ledger, @ledger)
+    invariant only_commits(old @ledger, @ledger) and only_adds_records(old out, out)
     invariant every sent in out.messages {
       was_sent(sent, old out) or is_outcome(sent, @ledger) or @is_vote(sent)
     }
@@ -274,6 +341,7 @@ fn Leader.commit_ready(edit self, edit out: Effects) {
 
 fn Leader.grant_locks(edit self, edit out: Effects) {
   claim identical(self, Leader { ..old self, locks: @locks })
+  claim identical(out.records, old out.records)
   claim every sent in out.messages { was_sent(sent, old out) or @is_grant(sent) }
 
   granted = @locks.grant(material => @mode == :waiting and @ledger.writer(material) is not none)
@@ -298,6 +366,7 @@ fn Leader.commit(edit self, id: TxnId, edit out: Effects) {
 
   claim identical(self, Leader { ..old self, ledger: @ledger, ballots: @ballots })
   claim only_commits(old @ledger, @ledger) and adds_outcomes(old out, out, @ledger)
+  claim identical(out.records, old out.records + [Record.commit(id)])
   claim every sent: Message {
     if (old self).is_vote(sent) { @is_vote(sent) }
   }
@@ -331,6 +400,13 @@ fn Leader.abort(edit self, id: TxnId, shards: [Shard], cause: Cause, edit out: E
 fn Leader.undo(edit self, id: TxnId, shards: [Shard], cause: Cause, edit out: Effects) {
   proved require @ledger.outcome(id) is none
   claim adds_outcomes(old out, out, @ledger)
+  claim every part in @ledger.pending { (old @ledger).is_pending(part.id) }
+  claim every other: TxnId {
+    if other != id and has_aborted(other, old @ledger, @ledger) {
+      (old @ledger).is_pending(id)
+        and any part in old @ledger.pending { part.id == other and leans_on_abort(part, @ledger) }
+    }
+  }
 
   undone = @ledger.abort(id)
   _ = @refusals.swap_remove(id)

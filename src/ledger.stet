@@ -253,6 +253,7 @@ pub fn Ledger.abort(edit self, id: TxnId) -> ignorable List<Part> {
 
   // Unrelated work is left alone: all that's undone can be traced back to this transaction.
   claim every at, part in result { is_built_on(part, id, result[..at]) }
+  claim result.is_empty() or (old self).is_pending(id)
   claim every other: TxnId {
     other == id
       or result.any(part => part.id == other)
