@@ -7,10 +7,14 @@ import ./audit
 import ./failures { Trigger }
 import ./leader { Mode }
 import ./network { Conditions, Delay, Percent }
+import ./replica
 import ./report
 import ./simulation { Run, Setup }
 import ./timeline
 import ./workload { Firm }
+
+// A leader hears that a record is durable only from the log.
+claim never uses leader.Leader.note_durable except [replica.Replica.apply]
 
 type Positive = u32 where it >= 1, "must be at least 1"
 

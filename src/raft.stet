@@ -47,6 +47,19 @@ pub type Raft<R> {
   ticks_to_election: Int = 0,
   outbox: List<Message<R>> = [],
 }
+  claim @durable <= @log.size
+  claim if @role is :leader(progress) { progress.size == @group_size }
+
+  // What it knows to be durable stays as it is.
+  claim every method {
+    old @durable <= @durable and every at in 0..old @durable { identical(@log[at], (old @log)[at]) }
+  }
+
+  // It never goes back to an earlier term, or changes its vote within one.
+  claim every method {
+    @term > old @term
+      or (@term == old @term and (old @voted_for is none or @voted_for == old @voted_for))
+  }
 
 // A group starts as if it had elected replica 0.
 pub fn Raft.new<R: Copy + Owned>(me: Peer, group_size: Size, take rng: random.Rng) -> Raft<R> {
@@ -198,7 +211,11 @@ fn Raft.store_batch<R: Copy + Owned>(edit self, leader: Peer, batch: Batch<R>) {
   // Only a conflict cuts the log, since a late batch may be shorter than what's stored.
   for offset, entry in batch.entries {
     position = batch.start + offset
-    if position < @log.size and @log[position].term != entry.term { @log.truncate(position) }
+    if position < @log.size and @log[position].term != entry.term {
+      if position < @durable { panic("every leader has the entries that are durable") }
+      @log.truncate(position)
+    }
+
     if position == @log.size { @log.push(entry) }
   }
 
@@ -208,14 +225,31 @@ fn Raft.store_batch<R: Copy + Owned>(edit self, leader: Peer, batch: Batch<R>) {
 }
 
 fn Raft.note_stored(edit self, peer: Peer, log_size: Size) {
+  // Entries become durable only when most of the group has stored one of this term.
+  claim @durable == old @durable
+    or (@role is :leader(progress)
+      and 2 * progress.count(each => each.stored >= @durable) > @group_size
+      and @log[@durable - 1].term == @term)
+
   majority = @majority()
   :leader(progress) = edit @role else return
   progress[peer].stored = max(progress[peer].stored, log_size)
 
   // An earlier leader's entry can still be overwritten when a majority has it, until an entry of
   // this term follows it.
-  on_majority = progress.map(each => each.stored).sorted()[@group_size - majority]
+  sizes = progress.map(each => each.stored).sorted()
+  on_majority = sizes[@group_size - majority]
+  proof count_from(sizes, @group_size - majority)
+  prove sizes.count(size => size >= on_majority)
+    == progress.count(each => each.stored >= on_majority)
   if on_majority > @durable and @term_before(on_majority) == @term { @durable = on_majority }
+}
+
+proof fn count_from(sizes: [Size], at: Int) {
+  require 0 <= at < sizes.size and every i in at..sizes.size { sizes[i] >= sizes[at] }
+  claim sizes.count(size => size >= sizes[at]) >= sizes.size - at
+
+  prove sizes[at..].count(size => size >= sizes[at]) == sizes.size - at
 }
 
 fn Raft.resend(edit self, peer: Peer, resend_from: Size) {

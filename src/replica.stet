@@ -18,6 +18,7 @@ pub type Replica {
   applied: Size = 0,
   leader: Leader?,
 }
+  claim @applied <= @raft.durable
 
 pub data Seat { shard: Shard, peer: Peer, group_size: Size } where peer < group_size
 
@@ -92,6 +93,11 @@ fn may_apply(ledger: Ledger, record: Record) -> Bool {
 }
 
 fn Replica.apply(edit self, record: Record, edit effects: Effects) {
+  // This is where a leader hears that a record is durable.
+  proved require any entry in @raft.log[..@raft.durable] {
+    entry.record is some(logged) and identical(logged, record)
+  }
+
   if not may_apply(@ledger, record) { panic("the log has a record that no leader could have made") }
 
   match record {
