@@ -129,3 +129,24 @@ test "late copies of a lock and a prepare don't put a stale part on top of newer
   expect leader.hear(:prepare(stale, term)) == Effects { records: [:abort(txn(1))] }
   expect leader.ledger.reading(0) == Reading { material: 0, count: 0, writer: txn(2) }
 }
+
+test "a refused or finished transaction keeps nobody waiting for a lock" {
+  var leader = Leader(0, term, :leaning, stocked())
+  request: ToShard = :lock(Lock { id: txn(1), materials: [0] })
+  leader.hear(request)
+  leader.hear(:lock(Lock { id: txn(2), materials: [0] }))
+  stale = Frozen.of(part(stocked(), 1, [(0, -3)]))
+  expect leader.hear(:prepare(stale, term - 1)).messages
+    == [grant(2, Reading { material: 0, count: 10 })]
+
+  leader.hear(:release(txn(2)))
+  leader.replicate(:abort(txn(1)))
+  expect leader.hear(request) == Effects {} and leader.is_idle()
+}
+
+test "no vote in its name stands in for a leader's own" {
+  var leader = Leader(0, term, :leaning, stocked())
+  record = leader.run(1, [(0, -3)], shards: [0, 1])
+  for voter in 0..=1 { expect leader.hear(:yes(txn(1), voter)) == Effects {} }
+  expect leader.replicate(record).messages == [:to_shard(1, :yes(txn(1), 0)), reply(1, :committed)]
+}

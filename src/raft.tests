@@ -64,6 +64,44 @@ test "a new leader keeps what was durable, and overwrites what the old one kept 
   expect not group.nodes[0].is_serving()
 }
 
+// Replica 1 of three, which has two entries from term 1 that may not last.
+fn follower() -> Raft<Int> {
+  var node = Raft<Int>.new(1, 3, random.new(1))
+  entries: List<Entry<Int>> = [Entry { term: 1, record: 7 }, Entry { term: 1, record: 8 }]
+  _ = node.answer(0, 1, :append(Batch { start: 0, previous_term: 0, entries, durable: 0 }))
+  node
+}
+
+fn Raft.answer<R: Copy + Owned>(
+  edit self,
+  from: Peer,
+  term: Term,
+  take body: Body<R>,
+) -> List<Body<R>> {
+  @receive(Message { from, to: @me, term, body })
+  @take_messages().map(message => message.body)
+}
+
+test "a follower vouches only for the entries that its leader has matched" {
+  var node = follower()
+  heartbeat = Batch<Int> { start: 1, previous_term: 1, entries: [], durable: 2 }
+  expect node.answer(2, 2, :append(heartbeat)) == [:stored(1)]
+  expect node.durable_records() == [7]
+}
+
+test "a vote goes to one candidate in a term, and not to one that's behind" {
+  var node = follower()
+  expect node.answer(0, 2, :ask_for_vote(1, 1)) == []
+  expect node.answer(0, 2, :ask_for_vote(0, 9)) == []
+  expect node.answer(2, 2, :ask_for_vote(1, 2)) == [:vote]
+  node.restart()
+  expect node.answer(0, 2, :ask_for_vote(1, 2)) == []
+
+  node.stand_for_election()
+  _ = node.take_messages()
+  expect node.answer(0, 3, :ask_for_vote(1, 2)) == []
+}
+
 test "whatever is lost, repeated or restarted, durable records never change" (seed: Int) {
   var rng = random.new(seed)
   size = rng.between(2, 5)

@@ -1,6 +1,7 @@
 import ./helpers { txn }
 import ./locks { Lock }
-import ./transactions { Part }
+import ./protocol { Grant }
+import ./transactions { Changes, Outcome, Part, TxnId }
 
 // A shard whose replication is delivered by hand.
 type Group { replicas: List<Replica>, in_flight: List<Replication> = [], sent: List<Message> = [] }
@@ -79,4 +80,54 @@ test "a new leader finishes a part that was replicated, and never sees one that 
   group.run([0, 1, 2])
   expect group.has_committed(1) and not group.has_committed(2)
   for replica in group.replicas { expect replica.ledger.count(0) == 7 }
+}
+
+// Any message about one of a few transactions. A prepare may use any grant so far, however old.
+fn random_message(grants: [Grant], newest: Size, edit rng: random.Rng) -> ToShard {
+  id = txn(newest + rng.below(4))
+  match rng.below(12) {
+    0 => :release(id)
+    1 => :decided(id, Outcome.all[rng.below(2)])
+    2..=4 => :yes(id, rng.below(2))
+    5..=8 if not grants.is_empty() => {
+      grant = grants[grants.size - 1 - rng.below(min(grants.size, 4))]
+      amount = rng.between(-4, 4)
+      changes: Changes = if grant.readings[0].count + amount < 0 {
+        Map()
+      } else {
+        Map.of_pairs([(0, amount)])
+      }
+
+      :prepare(Frozen.of(Part(grant.id, [0, rng.below(2)], grant.readings, changes)), grant.term)
+    }
+    else => :lock(Lock { id, materials: [0] })
+  }
+}
+
+// The leader's own ledger is proved, but not that its records add up to the same one elsewhere.
+test "whatever a leader is sent, its replicas end with the outcomes that it told" (seed: Int) {
+  var rng = random.new(seed), group = Group(3), grants = List<Grant>()
+  for step in 0..300 {
+    output = group.replicas[0].receive(random_message(grants, step / 10, edit rng))
+    for message in output.messages {
+      if message is :to_crew(_, :granted(grant)) { grants.push(grant) }
+    }
+
+    group.collect(output)
+    if rng.below(8) == 0 { group.deliver([0, 1, 2]) }
+  }
+
+  group.run([0, 1, 2])
+  var told = Map<TxnId, Outcome>()
+  for message in group.sent {
+    :to_crew(_, :decided(id, outcome)) = message else continue
+    expect told.get_or_insert(id, outcome) == outcome
+  }
+
+  for replica in group.replicas {
+    expect replica.ledger.reading(0) == group.replicas[0].ledger.reading(0)
+    for crew in 0..35 {
+      expect replica.ledger.outcome(txn(crew)) == told.get(txn(crew))
+    }
+  }
 }
