@@ -10,10 +10,11 @@ fn two_jobs() -> Workload {
   Workload { stock: [10], jobs: [[job], [job]] }
 }
 
+const conditions = Conditions { hop: 500us, replication: 10ms }
+
 data Sample { run: Run, first: TxnId, second: TxnId }
 
 fn sample() -> Sample {
-  conditions = Conditions { hop: 500us, replication: 10ms }
   setup = Setup { seed: 1, shards: 1, replicas: 3, conditions, workload: two_jobs() }
   run = simulation.run(setup, :leaning)
   ids = run.history.attempts.keys()
@@ -42,6 +43,26 @@ test "a reply before the writer was durable, even if the writer wasn't named" {
   expect spoiled.violation() == :reported_early(second)
 }
 
+test "an early reply, though a later one was in time" {
+  var spoiled = sample()
+  second = spoiled.second
+  spoiled.attempt(second).stored[0] = 1000
+  spoiled.attempt(second).replies.push(Reply { outcome: :committed, step: 1001 })
+  expect spoiled.violation() == :reported_early(second)
+}
+
+test "a reply before one of two parts was durable" {
+  job: Changes = Map.of_pairs([(0, -1), (1, -1)])
+  workload = Workload { stock: [1, 1], jobs: [[job]] }
+  var run =
+    simulation.run(Setup { seed: 1, shards: 2, replicas: 3, conditions, workload }, :leaning)
+  expect check(workload, run) succeeds
+
+  id = run.history.attempts.keys()[0]
+  run.history.attempts[id].stored[each(0, 1)] = 1000
+  expect check(workload, run) fails :reported_early(_)
+}
+
 test "a reply for a part that was never durable" {
   var spoiled = sample()
   first = spoiled.first
@@ -68,6 +89,7 @@ test "an abort needs a cause, and must take its dependents with it" {
   Sample { first, second, .. } = sample()
   spoiled.attempt(first).stored.clear()
   spoiled.attempt(first).replies = [Reply { outcome: :aborted, step: 1000 }]
+  spoiled.run.history.elections.push(Election { shard: 0, term: 1, step: 998 })  // its own leader's
   spoiled.run.history.elections.push(Election { shard: 1, term: 2, step: 999 })
   expect spoiled.violation() == :aborted_without_cause(first)
   spoiled.run.history.elections.push(Election { shard: 0, term: 2, step: 999 })

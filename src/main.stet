@@ -57,24 +57,32 @@ fn setup_for(options: Options) -> Setup {
 // Why there's no report.
 data Problem { exit_code: u8, message: Text }
 
-fn audited_run(setup: Setup, mode: Mode, traced: Mode?) -> Run {
-  run = simulation.watch(setup, mode, (time, sighting) => {
+fn run(setup: Setup, mode: Mode, traced: Mode?) -> Run {
+  simulation.watch(setup, mode, (time, sighting) => {
     if traced == mode { Console.print(timeline.line(time, sighting)) }
   }) catch stalled {
     progress = "{stalled.jobs_done} of {setup.workload.job_count()} jobs done"
     fail Problem { exit_code: 3, message: "the {mode.name} run stalled with {progress}" }
   }
+}
 
-  audit.check(setup.workload, run) catch violation {
-    fail Problem { exit_code: 1, message: "the {mode.name} run broke a rule: {violation}" }
+fn audited(setup: Setup, take finished: Run) -> Run {
+  audit.check(setup.workload, finished) catch violation {
+    fail Problem { exit_code: 1, message: "the {finished.mode.name} run broke a rule: {violation}" }
   }
 
-  run
+  finished
 }
 
 fn compare(setup: Setup, traced: Mode?) {
-  leaning = audited_run(setup, :leaning, traced)
-  waiting = audited_run(setup, :waiting, traced)
+  // No sound run could show that the audit had been skipped, so that's proved.
+  claim before report.write(_, first, second) {
+    (any audit.check(_, checked) returned _ { identical(checked, first) })
+      and any audit.check(_, checked) returned _ { identical(checked, second) }
+  }
+
+  leaning = audited(setup, run(setup, :leaning, traced))
+  waiting = audited(setup, run(setup, :waiting, traced))
   Console.print(report.write(setup, leaning, waiting))
   Console.print("Audit: both runs kept every rule.")
 }

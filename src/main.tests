@@ -64,3 +64,11 @@ test "a trace shows the chosen run, and leaves the report as it was" with scenar
     }
   })
 }
+
+test "a run that breaks a rule is reported, with exit code 1" {
+  setup = setup_for(Options { crews: 1, jobs: 1, fail_at: none, trace: none })
+  var spoiled = run(setup, :waiting, none)
+  for _, edit attempt in spoiled.history.attempts { attempt.replies.clear() }
+  message: Text = "the waiting run broke a rule: T0.1 got no answer, or two that differ"
+  expect audited(setup, spoiled) fails Problem { exit_code: 1, message }
+}
