@@ -1,4 +1,11 @@
+import ./crew { Submission }
+import ./failures { Failure }
 import ./helpers { txn }
+import ./ledger { Ledger }
+import ./network { Conditions }
+import ./protocol { Grant }
+import ./transactions { Changes, Outcome, Reading }
+import ./workload { Workload }
 
 test milliseconds {
   7us => "0.007 ms"
@@ -28,4 +35,55 @@ test "the largest cascade comes first, and a long one is cut short" {
     "  T23.1 took 12 with it: T0.1, T1.1, T2.1, T3.1, T4.1, T5.1, T6.1, T7.1, T8.1, T9.1, (2 more)",
     "  T21.1 took 1 with it: T22.1",
   ]
+}
+
+// An amount of 0 is a job that found too little stock.
+fn History.add(edit self, crew: Size, amount: Int, outcome: Outcome, writer: TxnId? = none) {
+  changes: Changes = if amount == 0 { Map() } else { Map.of_pairs([(0, amount)]) }
+  reading = Reading { material: 0, count: 10, writer }
+  grant = Grant { id: txn(crew), shard: 0, term: 1, readings: [reading] }
+  @note_submitted(Submission { id: txn(crew), job: 0, grants: [grant], changes })
+  @note_reply(txn(crew), outcome)
+}
+
+// One failure brings down four transactions, and then three commit.
+fn eventful() -> Run {
+  var history = History {}
+  failure = Failure { after_jobs: 0, trigger: :prepare, kind: :crash, ticks: 2 }
+  history.strikes.push(Strike { time: 1ms, node: Node { shard: 0, peer: 0 }, failure })
+  history.add(1, -1, :aborted)
+  for crew in 2..=4 {
+    history.add(crew, if crew == 4 { 0 } else { -1 }, :aborted, writer: txn(1))
+  }
+
+  history.add(5, -6, :committed)
+  history.add(6, 0, :committed, writer: txn(5))
+  history.add(7, 2, :committed, writer: txn(5))
+  Run { mode: :leaning, history, duration: 5ms, ledgers: [[Ledger(Map.of_pairs([(0, 6)]))]] }
+}
+
+test "the figures count each kind of transaction" {
+  expect figures(eventful()).map(((label, figure)) => "{label.trim()}: {figure}") == [
+    "time for all jobs: 5.000 ms",
+    "leader failures: 1",
+    "transactions: 7",
+    "leaned on another: 5",
+    "committed a change: 2",
+    "found too little stock: 1",
+    "aborted with a leader: 1",
+    "aborted in a cascade: 3",
+  ]
+}
+
+test "the counts add up only the committed changes" {
+  conditions = Conditions { hop: 1ms, replication: 1ms }
+  workload = Workload { stock: [10], jobs: [] }
+  setup = Setup { seed: 1, shards: 1, replicas: 1, conditions, workload }
+  expect counts(setup, eventful()).lines()[1].words().list().join(" ") == "shelves 10 -4 6"
+}
+
+test "it says so if either run met more failures" {
+  (struck, calm) = (eventful().history, History {})
+  expect fairness(struck, calm).starts_with("One run met more failures")
+  expect fairness(calm, struck) == fairness(struck, calm) and fairness(struck, struck) == ""
 }

@@ -1,5 +1,6 @@
 import ./audit
 import ./failures { Trigger }
+import ./helpers { txn }
 import ./transactions { Changes }
 import ./workload { Firm }
 
@@ -70,6 +71,38 @@ test "a lost prepare undoes the chain on it, while another shard's work carries 
 
   expect result.has_counts([92, 92, 80])
   audit.check(workload, result)
+}
+
+// The audit would also pass, and mean much less, if a crash did no harm.
+test "a crashed leader forgets that it led, loses some of what it sent, and is idle until it's back" {
+  var world = World(one_job_each([take_from_both(1)]), :leaning)
+  node = Node { shard: 0, peer: 0 }
+  sent: Happening = :message(:to_shard(1, :release(txn(9))), node)
+  for _ in 0..40 { world.network.send(:hop, sent) }
+  world.strike(node, Failure { after_jobs: 0, trigger: :grant, kind: :crash, ticks: 30 })
+  expect not world.shards[0][0].is_leader()
+
+  var network = copy world.network, survivors = 0
+  while network.next() is some(happening) {
+    if happening == sent { survivors += 1 }
+  }
+
+  expect 0 < survivors < 40
+
+  var steps = 0
+  world.step_replica(node, replica => {
+    steps += 1
+    replica.tick()
+  })
+
+  expect steps == 0
+  while not world.outages.is_empty() { world.step() }
+  world.step_replica(node, replica => {
+    steps += 1
+    replica.tick()
+  })
+
+  expect steps == 1
 }
 
 // A small firm with little stock, on a poor network, whose leaders keep failing.
