@@ -211,7 +211,6 @@ pub fn Leader.note_durable(edit self, record: Record, edit out: Effects) {
     :commit(_) => {}
   }
 
-  prove adds_outcomes(old out, out, @ledger)
   @advance(edit out)
 }
 

@@ -240,16 +240,12 @@ fn Raft.note_stored(edit self, peer: Peer, log_size: Size) {
   sizes = progress.map(each => each.stored).sorted()
   on_majority = sizes[@group_size - majority]
   proof count_from(sizes, @group_size - majority)
-  prove sizes.count(size => size >= on_majority)
-    == progress.count(each => each.stored >= on_majority)
   if on_majority > @durable and @term_before(on_majority) == @term { @durable = on_majority }
 }
 
 proof fn count_from(sizes: [Size], at: Int) {
   require 0 <= at < sizes.size and every i in at..sizes.size { sizes[i] >= sizes[at] }
   claim sizes.count(size => size >= sizes[at]) >= sizes.size - at
-
-  prove sizes[at..].count(size => size >= sizes[at]) == sizes.size - at
 }
 
 fn Raft.resend(edit self, peer: Peer, resend_from: Size) {

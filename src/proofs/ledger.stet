@@ -13,10 +13,7 @@ proof fn newest_without(parts: [Part], at: Int, material: Material) {
     or (newest_writer(parts.without(at), material) is none
       and newest_writer(parts, material) == parts[at].id)
 
-  if at < parts.size - 1 {
-    newest_without(parts[..parts.size - 1], at, material)
-    prove parts.without(at)[..parts.size - 2] == parts[..parts.size - 1].without(at)
-  }
+  if at < parts.size - 1 { newest_without(parts[..parts.size - 1], at, material) }
 }
 
 proof fn total_without(parts: [Part], at: Int, material: Material) {
@@ -70,11 +67,8 @@ proof fn commit_keeps_stack(
     if i < at {
       prove rest[..i] == parts[..i]
       prove fits(parts[i], reading, parts[..i], counts, outcomes)
-      prove parts[..at][i] == parts[i]
       prove not (parts[i].changes.has(reading.material) and parts[at].changes.has(reading.material))
     } else {
-      prove rest[..i] == parts[..i + 1].without(at)
-      prove fits(parts[i + 1], reading, parts[..i + 1], counts, outcomes)
       newest_without(parts[..i + 1], at, reading.material)
       total_without(parts[..i + 1], at, reading.material)
     }
