@@ -27,9 +27,10 @@ pub type Leader {
   ballots: Map<TxnId, Ballot>,                // one for each pending part
   refusals: Map<TxnId, List<Shard>> = Map(),  // those that aren't durable yet, with whom to tell
 
+  // All that it has been given, which the claims measure it against.
   inherited: ProofOnly<Ledger>,
   heard: ProofOnly<List<ToShard>> = proof_only([]),
-  durable: ProofOnly<List<Record>> = proof_only([]),  // those that it was told are
+  durable: ProofOnly<List<Record>> = proof_only([]),
 }
   // It commits only a durable part, for which every other shard has said yes.
   claim every part in @ledger.committed {
@@ -167,12 +168,11 @@ pub fn Leader.receive(edit self, message: ToShard, edit out: Effects) {
   }
 
   // It prepares a part just when that's new and current, and holds a lock from this term.
-  claim every id: TxnId {
-    if not (old @ledger).is_pending(id) and @ledger.is_pending(id) {
-      message is :prepare(part, granted_in)
-        and part.id == id
-        and (old self).is_welcome(part, granted_in)
-    }
+  claim every kept in @ledger.pending {
+    (old @ledger.pending).has(kept)
+      or (message is :prepare(part, granted_in)
+        and kept == part
+        and (old self).is_welcome(part, granted_in))
   }
 
   claim if message is :prepare(part, granted_in) and (old self).is_welcome(part, granted_in) {
@@ -290,7 +290,7 @@ spec fn only_commits(before: Ledger, after: Ledger) -> Bool {
   every id: TxnId {
     after.outcome(id) == before.outcome(id)
       or (before.outcome(id) is none and after.outcome(id) == :committed)
-  } and every part in after.pending { before.is_pending(part.id) }
+  } and every part in after.pending { before.pending.has(part) }
 }
 
 spec fn only_adds_records(before: Effects, after: Effects) -> Bool {
@@ -399,7 +399,7 @@ fn Leader.abort(edit self, id: TxnId, shards: [Shard], cause: Cause, edit out: E
 fn Leader.undo(edit self, id: TxnId, shards: [Shard], cause: Cause, edit out: Effects) {
   proved require @ledger.outcome(id) is none
   claim adds_outcomes(old out, out, @ledger)
-  claim every part in @ledger.pending { (old @ledger).is_pending(part.id) }
+  claim every part in @ledger.pending { (old @ledger.pending).has(part) }
   claim every other: TxnId {
     if other != id and has_aborted(other, old @ledger, @ledger) {
       (old @ledger).is_pending(id)
