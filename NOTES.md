@@ -29,6 +29,8 @@
   runs follow one plan, but it may hit different shards, and the report says if their totals differ.
 - `--fail-at abort` and `--fail-at election` need an earlier failure, so every other failure is then
   at `prepare`.
+- A part is refused if what it read is no longer current, as when late copies of an aborted
+  transaction's messages win it a lock again. A trace shows that as a lock that was lost.
 - A transaction that both lost its leader and read from an aborted one counts as part of a cascade.
 - With one replica, a record is durable at once, so `--replication` only sets the length of a tick.
 - A run stalls if 10,000 ticks pass in which no job is finished and no leader is failed.

@@ -27,8 +27,9 @@ A run keeps its whole history in memory. 800,000 jobs take about 50 seconds and 
 ## How it works
 1. A crew locks and reads its counts, one shard at a time. Each count comes with the undecided
    transaction that wrote it, if there is one.
-2. It sends each shard its part. The leader logs the part and **frees the lock at once**, so the next
-   crew reads the new count. A waiting shard would keep it hidden until the outcome.
+2. It sends each shard its part, with what it read there. If that's still current, the leader logs
+   the part and **frees the lock at once**, so the next crew reads the new count. A waiting shard
+   would keep it hidden until the outcome.
 3. A shard votes yes to the others once the part is durable **and all it read from has committed**.
    When every shard has voted yes, the transaction has committed, and the crew is told.
 4. A new leader refuses a transaction whose lock or part was lost with the old one. Each shard then
@@ -39,22 +40,72 @@ src/ledger.stet, src/locks.stet and src/raft.stet. Their messages are in src/pro
 them uses a clock or a network, which src/simulation.stet supplies.
 
 ## How sure it is
-**Proved, for one replica's ledger:**
-- Its counts equal the starting counts plus exactly the changes that it has committed, each once.
-- An abort leaves nothing pending that names an aborted transaction as one that it read from, and
-  undoes only what can be traced back to that abort.
-- An outcome never changes, and nothing has committed unless all that it names has. These two rest
-  on conditions that are checked on every call, and that stop the program if they fail.
-- A count that differs from the committed one always comes with a writer to depend on. That it's
-  the right writer is only tested.
+Each proof is about one node, and holds for any messages in any order. **That the nodes keep the
+rules together isn't proved.** That's audited in every run, and tested.
 
-**Checked at the end of every run,** by src/audit.stet, across all the nodes:
+### Proved
+Here a part has *read from* every part that was pending on its shard, and changed a material that it
+read, whether or not anyone named that one.
+
+**A ledger:**
+- Its counts equal the starting counts plus exactly the changes that it has committed, each once. No
+  change takes one below zero, or is made to a count other than the one that its transaction read.
+- A reading is the committed count plus the pending changes, and names the newest of their writers.
+- A part commits only after all that it read from has, and an outcome never changes.
+- An abort undoes all that read from it, directly or through others, and nothing else.
+
+**A leader:**
+- A material has one holder at a time. A grant goes to the holder, with the ledger's readings.
+- It prepares a part just when that's new, has current readings, and holds a lock from this term.
+- It votes yes only for a part that it knows to be durable, once all that it read from has committed.
+- It commits only a durable part, and only after a yes from each of the other shards that the part
+  names, or another leader's word that it has committed.
+- It tells crews and shards only the outcomes in its ledger. Those that it inherited are taken on
+  trust from the log.
+- It undoes a prepared part only when another shard reports an abort, and then only that transaction
+  and what's built on it. It turns a new part away only if that leaned on an abort, or once its
+  refusal is durable. That it refuses only what has lost its lock is audited and tested.
+- It meets all of its ledger's conditions, which aren't checked there at run time.
+
+**A crew:**
+- A part carries every reading that its shard granted, and so every writer, and names all the job's
+  shards. It makes that shard's changes, unless one of the job's counts is too low, and then none.
+- No part takes more than the count that it read.
+- It moves to the next job just when it hears that this one committed, and tries again just when it
+  hears that it aborted.
+
+**A replica's log:**
+- Its term never goes back, and it doesn't change its vote within one.
+- A leader counts an entry as durable only when its tally says that most of the group has stored it.
+  That the tally is true is only tested.
+- The ledger and the leader are given no record as durable until the log says that it is.
+
+**The command** prints a report only of runs that have passed the audit.
+
+The proofs stop at each node's edge. They don't say that anything gets sent or finished, or that a
+call can't panic, as it would if a count overflowed.
+
+### Checked as it runs
+The program stops if a replica is given a record that its ledger can't take, if a log would lose an
+entry that it knew to be durable, or if a grant lacks a reading that the crew needs. So the proofs
+about a replica's own ledger rest on the first of those checks.
+
+At the end of every run, src/audit.stet checks these across all the nodes:
 - No commit was reported before the transaction, and all that it read from, was durable on every
   shard. None read from a transaction that aborted, and no answer was taken back.
-- Every abort read from an aborted transaction, or had its lock from a leader that was replaced.
+- Each writer that a leader named had changed that material, and left the count that was read. A
+  waiting shard named none.
+- Every abort read from an aborted transaction, or had a part that never became durable on a shard
+  whose leader was replaced.
 - Running the committed transactions one at a time gives the same readings, the same "out of stock"
-  answers and the same final counts on every replica. Every job was done once.
+  answers and the same final counts on every replica. Every job was done once, and every replica
+  committed just the transactions that were answered "committed".
 
-**Only tested:** that the protocol always passes that audit and finishes, under crashes, cut-off
-leaders, and lost, late and repeated messages. So are the replicated log, the locks, the audit
-itself and the report's figures.
+The audit takes a replica's word for when a part became durable.
+
+### Only tested
+- That the protocol always passes that audit and finishes, under crashes, cut-off leaders, and lost,
+  late and repeated messages.
+- That a shard's replicas agree on one log, and that a leader's records add up to its own ledger.
+- That a replica passes on its leader's messages, and that locks are granted in turn.
+- The simulator's failures, the audit itself and the report's figures.
