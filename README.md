@@ -44,8 +44,8 @@ Each proof is about one node, and holds for any messages in any order. **That th
 rules together isn't proved.** That's audited in every run, and tested.
 
 ### Proved
-Here a part has *read from* every part that was pending on its shard, and changed a material that it
-read, whether or not anyone named that one.
+Here a part has *read from* every part that was pending on its shard when it was prepared, and that
+changed a material that it read, whether or not anyone named that one.
 
 **A ledger:**
 - Its counts equal the starting counts plus exactly the changes that it has committed, each once. No
@@ -63,8 +63,8 @@ read, whether or not anyone named that one.
 - It tells crews and shards only the outcomes in its ledger. Those that it inherited are taken on
   trust from the log.
 - It undoes a prepared part only when another shard reports an abort, and then only that transaction
-  and what's built on it. It turns a new part away only if that leaned on an abort, or once its
-  refusal is durable. That it refuses only what has lost its lock is audited and tested.
+  and what's built on it. Without such a report, it aborts a new part only if that leaned on an
+  abort, or once a refusal of it is durable. Which parts it refuses is only audited and tested.
 - It meets all of its ledger's conditions, which aren't checked there at run time.
 
 **A crew:**
@@ -78,7 +78,7 @@ read, whether or not anyone named that one.
 - Its term never goes back, and it doesn't change its vote within one.
 - A leader counts an entry as durable only when its tally says that most of the group has stored it.
   That the tally is true is only tested.
-- The ledger and the leader are given no record as durable until the log says that it is.
+- A leader isn't told that a record is durable until the log says that it is.
 
 **The command** prints a report only of runs that have passed the audit.
 

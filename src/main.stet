@@ -16,6 +16,9 @@ import ./workload { Firm }
 // A leader hears that a record is durable only from the log.
 claim never uses leader.Leader.note_durable except [replica.Replica.apply]
 
+// Every report comes from `compare`, which audits its runs first.
+claim never uses report.write except [compare]
+
 type Positive = u32 where it >= 1, "must be at least 1"
 
 // Simulates shards that let transactions use results that are still being replicated.

@@ -55,6 +55,13 @@ pub type Raft<R> {
     old @durable <= @durable and every at in 0..old @durable { identical(@log[at], (old @log)[at]) }
   }
 
+  // A leader counts entries as durable only when most of the group has stored them.
+  claim every method {
+    if @durable != old @durable and @role is :leader(progress) {
+      2 * progress.count(each => each.stored >= @durable) > @group_size
+    }
+  }
+
   // It never goes back to an earlier term, or changes its vote within one.
   claim every method {
     @term > old @term
