@@ -319,6 +319,8 @@ fn Leader.commit_ready(edit self, edit out: Effects) {
   var at = 0
   while @ledger.pending.get(at) is some(part) {
     invariant only_commits(old @ledger, @ledger) and only_adds_records(old out, out)
+
+    // Later commits leave the earlier votes and replies true.
     invariant every sent in out.messages {
       was_sent(sent, old out) or is_outcome(sent, @ledger) or @is_vote(sent)
     }
