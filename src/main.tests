@@ -72,3 +72,10 @@ test "a run that breaks a rule is reported, with exit code 1" {
   message: Text = "the waiting run broke a rule: T0.1 got no answer, or two that differ"
   expect audited(setup, spoiled) fails Problem { exit_code: 1, message }
 }
+
+test "a finished run is reported, though idle shards keep holding elections" with scenarios {
+  with_tool(() => {
+    result = run_command("--crews 1 --jobs 1 --shards 40 --replicas 2 --loss 40 --failures 0")
+    expect result.stderr == "" and result.exit_code == 0
+  })
+}
