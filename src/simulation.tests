@@ -142,3 +142,21 @@ test "each trigger brings a leader down" {
       .any(strike => { strike.failure.trigger == trigger })
   })
 }
+
+// Each shard gets work done on such a network, but they're seldom all calm at the same moment.
+test "however many nodes there are, a run ends and passes if most messages arrive" (seed: Int) {
+  set_time_limit(120s)
+  var rng = random.new(seed)
+  firm = Firm { crews: 2, jobs_per_crew: 2, materials: rng.between(1, 40), stock: 8 }
+  setup = Setup {
+    seed,
+    shards: rng.between(1, 40),
+    replicas: rng.between(1, 7),
+    conditions: Conditions { ..clear, loss: rng.between(30, 45) },
+    workload: workload.generate(firm, rng.next()),
+    failures: failures.plan(rng.below(4), 4, none, rng.next()),
+  }
+
+  result = run(setup, Mode.all[rng.below(2)])
+  expect audit.check(setup.workload, result) succeeds
+}
