@@ -33,5 +33,6 @@
   transaction's messages win it a lock again. A trace shows that as a lock that was lost.
 - A transaction that both lost its leader and read from an aborted one counts as part of a cascade.
 - With one replica, a record is durable at once, so `--replication` only sets the length of a tick.
+- `--loss` ends with the last job, so that the replicas can catch up before they're audited.
 - A run stalls if 10,000 ticks pass in which no job is finished and no leader is failed.
 - `--hop` and `--replication` are from 1us to 1m, so that the simulated clock doesn't run out.

@@ -49,6 +49,8 @@ pub fn Network.send<T: Copy + Owned>(edit self, link: Link, take item: T) {
   if @rng.below(100) >= @conditions.loss { @schedule(delay, item) }
 }
 
+pub fn Network.stop_losing(edit self) { @conditions.loss = 0 }
+
 // Loses about half of these messages, as when their sender dies with some still unsent.
 pub fn Network.lose_some<T: Owned>(edit self, is_at_risk: fn(T) -> Bool) {
   @queue.retain(due => not is_at_risk(due.item) or @rng.below(2) == 0, is_before)

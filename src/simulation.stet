@@ -66,6 +66,9 @@ pub fn watch(setup: Setup, mode: Mode, show: fn(Duration, Sighting)) -> Run {
   while world.jobs_done < job_count or not world.is_at_rest() {
     if world.is_stalled() { fail Stalled { jobs_done: world.jobs_done } }
 
+    // Lost heartbeats set off elections, so many shards might never be at rest all at once.
+    if world.jobs_done == job_count { world.network.stop_losing() }
+
     world.step()
     for sighting in world.sightings { show(world.network.now, sighting) }
     world.sightings.clear()
