@@ -1,3 +1,4 @@
+import random
 import ./crew { Submission }
 import ./helpers { txn }
 import ./protocol { Grant }
@@ -29,6 +30,51 @@ test "a chain leaves out what was answered before it was joined" {
   history.note_reply(txn(1), :committed)
   history.submit(3, leans_on: [2])
   expect history.chain_of(2) == [1, 2] and history.chain_of(3) == [2, 3]
+}
+
+// The length of the longest way back, by trying every way.
+fn History.slow_length(self, id: TxnId, answered: Set<TxnId>) -> Int {
+  open = @attempts[id].writers().filter(writer => not answered.has(writer))
+  1 + (open.map(writer => @slow_length(writer, answered)).max() else 0)
+}
+
+test "a chain is a longest line of what was unanswered, whatever leans on what" (seed: Int) {
+  var rng = random.new(seed), history = History {}, answered = Set<TxnId>(), lengths = List<Int>()
+  var answered_before = List<Set<TxnId>>()
+  for crew in 0..12 {
+    history.submit(crew, leans_on: List.filled_by(min(crew, rng.below(4)), _ => rng.below(crew)))
+    lengths.push(history.slow_length(txn(crew), answered))
+    answered_before.push(answered)
+    if rng.chance(0.4) {
+      id = txn(rng.below(crew + 1))
+      history.note_reply(id, :aborted)
+      answered.add(id)
+    }
+  }
+
+  for crew in 0..12 {
+    line = chain(history, history.attempts[txn(crew)])
+    expect line.size == lengths[crew] and line.last() == txn(crew)
+    expect not line.any(id => answered_before[crew].has(id))
+    for at in 1..line.size {
+      expect history.attempts[line[at]].writers().has(line[at - 1])
+    }
+  }
+}
+
+// This is far past a test's time limit, unless each transaction is visited only a few times.
+test "a long chain is found quickly, however many shortcuts it has" (seed: Int) {
+  var rng = random.new(seed), history = History {}
+  length = 40_000
+  reach = rng.between(2, 20)
+  history.submit(0)
+  for crew in 1..length {
+    var writers = List.filled_by(2, _ => Size(crew - rng.between(1, min(crew, reach))))
+    writers.insert(rng.below(3), crew - 1)
+    history.submit(crew, leans_on: writers)
+  }
+
+  expect history.chain_of(length - 1) == List.filled_by(length, crew => Size(crew))
 }
 
 test "each abort is counted once, under the failure that began it" {
