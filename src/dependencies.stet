@@ -1,33 +1,31 @@
 // Finds the dependency chains and the cascaded aborts in a run's history.
+import graph
 import ./history { Attempt, History, Step }
 import ./transactions { TxnId }
 
 // The longest line of unanswered transactions that this one joined when it was submitted. Each
 // leans on the one before it, and this one comes last.
 pub fn chain(history: History, attempt: Attempt) -> List<TxnId> {
-  // Level n holds all that can be reached in exactly n links.
-  var levels = List<Set<TxnId>>(), level = Set.of([attempt.submission.id])
-  while not level.is_empty() {
-    var below = Set<TxnId>()
-    for id in level {
-      writers = history.attempts[id].writers()
-      below.extend(writers.filter(writer => is_open(history.attempts[writer], attempt.submitted)))
-    }
+  below = graph.reachable([attempt.submission.id], id => {
+    writers = history.attempts[id].writers()
+    writers.filter(writer => is_open(history.attempts[writer], attempt.submitted))
+  })
 
-    levels.push(replace(edit level, below))
+  // The length of the longest line that ends at each. A writer is older than its readers.
+  var lengths = Map<TxnId, Int>()
+  for id in below.keys().sorted_by(id => history.attempts[id].submitted) {
+    writers = history.attempts[id].writers()
+    lengths[id] = 1 + (writers.filter_map(writer => lengths.get(writer)).max() else 0)
   }
 
-  var line = List<TxnId>()
-  for _, ids in reverse levels {
-    next = ids.keys().first_where(id => match line.last() {
-      some(previous) => history.attempts[id].writers().has(previous)
-      none => true
-    }) else panic("each level was reached from the one above it")
-
-    line.push(next)
+  var line = List<TxnId>(), next: TxnId? = attempt.submission.id
+  while next is some(id) {
+    line.push(id)
+    next =
+      history.attempts[id].writers().first_where(writer => lengths.get(writer) == lengths[id] - 1)
   }
 
-  line
+  line.reversed()
 }
 
 fn is_open(attempt: Attempt, step: Step) -> Bool { attempt.replies.all(reply => reply.step > step) }
