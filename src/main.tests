@@ -79,3 +79,14 @@ test "a finished run is reported, though idle shards keep holding elections" wit
     expect result.stderr == "" and result.exit_code == 0
   })
 }
+
+test "the report says which run was held up by more failures" with scenarios {
+  with_tool(() => {
+    expect run_command("--jobs 10").stdout
+      .contains("Before the jobs were done, the leaning run met 4 failures and the waiting run 3,")
+
+    // Each run meets two here, but the leaning run has done its jobs by the second.
+    expect run_command("--seed 473 --crews 4 --jobs 1 --failures 2").stdout
+      .contains("Before the jobs were done, the leaning run met 1 failure and the waiting run 2,")
+  })
+}
