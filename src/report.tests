@@ -87,3 +87,26 @@ test "it says so if either run met more failures" {
   expect fairness(struck, calm).starts_with("One run met more failures")
   expect fairness(calm, struck) == fairness(struck, calm) and fairness(struck, struck) == ""
 }
+
+// A run of this length, in which leaders failed at these times.
+fn struck_at(times: [Duration], duration: Duration) -> Run {
+  sample = eventful()
+  strikes = times.map(time => Strike { ..sample.history.strikes[0], time })
+  Run { ..sample, duration, history: History { ..sample.history, strikes } }
+}
+
+test "only failures that could have held a run up make the comparison uneven" {
+  conditions = Conditions { hop: 1ms, replication: 1ms }
+  workload = Workload { stock: [10], jobs: [] }
+  setup = Setup { seed: 1, shards: 1, replicas: 1, conditions, workload }
+  (first, second) = (each(0, 2, 3), each(0, 2, 3))
+  leaning = struck_at(List.filled(first, 1ms) + List.filled(each(0, 1), 6ms), 5ms)
+  waiting = struck_at(List.filled(second, 2ms) + List.filled(each(0, 1), 9ms), each(3ms, 5ms, 8ms))
+  lines = write(setup, leaning, waiting).lines()
+  at = lines.find_where(line => line.starts_with("Time ")) else panic("every report has that line")
+  if first == second {
+    expect lines[at + 1] == ""
+  } else {
+    expect lines[at + 1].contains("leaning run met {first} failures and the waiting run {second},")
+  }
+}
