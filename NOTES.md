@@ -26,7 +26,8 @@
   off from its replicas while crews can still reach it. It's back within 30 ticks, where a tick is a
   little over the slowest round trip.
 - Failures are spread evenly over the jobs, and one whose moment never comes doesn't happen. The two
-  runs follow one plan, but it may hit different shards, and the report says if their totals differ.
+  runs follow one plan, but it may hit different shards, and the report says if they met different
+  numbers of failures before their jobs were done. Its table counts later ones too.
 - `--fail-at abort` and `--fail-at election` need an earlier failure, so every other failure is then
   at `prepare`.
 - A part is refused if what it read is no longer current, as when late copies of an aborted

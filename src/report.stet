@@ -14,7 +14,7 @@ pub fn write(setup: Setup, leaning: Run, waiting: Run) -> Text {
   sections: List<Text> = [
     heading(setup),
     comparison(leaning, waiting),
-    time_saved(leaning.duration, waiting.duration) + fairness(leaning.history, waiting.history),
+    time_saved(leaning.duration, waiting.duration) + fairness(leaning, waiting),
     chains(leaning.history),
     strikes(leaning.history.strikes),
     cascades(dependencies.cascades(leaning.history)),
@@ -79,9 +79,16 @@ fn time_saved(leaning: Duration, waiting: Duration) -> Text {
 }
 
 // A planned failure doesn't happen if its moment never comes.
-fn fairness(leaning: History, waiting: History) -> Str {
-  if leaning.strikes.size == waiting.strikes.size { return "" }
-  "One run met more failures than the other, which accounts for some of the difference.\n"
+fn fairness(leaning: Run, waiting: Run) -> Text {
+  (first, second) = (timely_strikes(leaning), timely_strikes(waiting))
+  if first == second { return "" }
+  "Before the jobs were done, the leaning run met {first.with_noun("failure", "failures")} "
+    + "and the waiting run {second.with_commas()}, which skews this.\n"
+}
+
+// A failure after the last job still tests the rules, but costs no time.
+fn timely_strikes(run: Run) -> Int {
+  run.history.strikes.count(strike => strike.time < run.duration)
 }
 
 fn chains(history: History) -> Text {

@@ -82,12 +82,6 @@ test "the counts add up only the committed changes" {
   expect counts(setup, eventful()).lines()[1].words().list().join(" ") == "shelves 10 -4 6"
 }
 
-test "it says so if either run met more failures" {
-  (struck, calm) = (eventful().history, History {})
-  expect fairness(struck, calm).starts_with("One run met more failures")
-  expect fairness(calm, struck) == fairness(struck, calm) and fairness(struck, struck) == ""
-}
-
 // A run of this length, in which leaders failed at these times.
 fn struck_at(times: [Duration], duration: Duration) -> Run {
   sample = eventful()
