@@ -91,8 +91,9 @@ entry that it knew to be durable, or if a grant lacks a reading that the crew ne
 about a replica's own ledger rest on the first of those checks.
 
 At the end of every run, src/audit.stet checks these across all the nodes:
-- No commit was reported before the transaction, and all that it read from, was durable on every
-  shard. None read from a transaction that aborted, and no answer was taken back.
+- No commit was reported before the transaction was durable on every shard, and all that it read
+  from had been reported committed. None read from a transaction that aborted, and no answer was
+  taken back.
 - Each writer that a leader named had changed that material, and left the count that was read. A
   waiting shard named none.
 - Every abort read from an aborted transaction, or had a part that never became durable on a shard

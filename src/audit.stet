@@ -22,7 +22,8 @@ pub Violation is Shown {
   fn text(self) -> Text {
     match self {
       :no_single_answer(id) => "{id} got no answer, or two that differ"
-      :reported_early(id) => "{id} was reported committed before it and all it read were durable"
+      :reported_early(id) =>
+        "{id} was reported committed before it was durable, or ahead of a writer"
       :survived_abort(id) => "{id} committed, though it read from a transaction that aborted"
       :aborted_without_cause(id) => "{id} aborted, though it lost no part and all it read was sound"
       :wrong_writer(id) => "{id} was made to lean on a transaction whose result it didn't read"
@@ -120,7 +121,7 @@ fn check_replicas(run: Run, attempt: Attempt) {
 // is worked out afresh, in case a leader failed to name a writer.
 fn replay(workload: Workload, history: History) -> List<Int> {
   var counts = workload.stock, jobs_done = List.filled(workload.jobs.size, 0)
-  var safe_since = List.filled(counts.size, Step(0))  // when no failure could undo each count
+  var reported = List.filled(counts.size, Step(0))  // when each count's writer was first answered
   for id, attempt in history.attempts {
     if attempt.outcome() != :committed { continue }
     submission = attempt.submission
@@ -130,13 +131,15 @@ fn replay(workload: Workload, history: History) -> List<Int> {
     job = workload.jobs[id.crew][submission.job]
     check_work(attempt, job, counts)
 
-    var safe_step = durable_step(attempt) else fail Violation.reported_early(id)
-    for material, _ in job { safe_step = max(safe_step, safe_since[material]) }
-    if attempt.replies[0].step < safe_step { fail Violation.reported_early(id) }
+    answered = attempt.replies[0].step
+    durable = durable_step(attempt) else fail Violation.reported_early(id)
+    if answered < durable or job.any((material, _) => answered < reported[material]) {
+      fail Violation.reported_early(id)
+    }
 
     for material, amount in submission.changes {
       counts[material] += amount
-      safe_since[material] = safe_step
+      reported[material] = answered
     }
   }
 

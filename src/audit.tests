@@ -43,6 +43,14 @@ test "a reply before the writer was durable, even if the writer wasn't named" {
   expect spoiled.violation() == :reported_early(second)
 }
 
+test "a reply before the writer's own, though both were durable" {
+  var spoiled = sample()
+  Sample { first, second, .. } = sample()
+  spoiled.attempt(first).replies = [Reply { outcome: :committed, step: 1000 }]
+  spoiled.attempt(second).submission.grants[0].readings[0].writer = each(first, none)
+  expect spoiled.violation() == :reported_early(second)
+}
+
 test "an early reply, though a later one was in time" {
   var spoiled = sample()
   second = spoiled.second
