@@ -102,7 +102,8 @@ At the end of every run, src/audit.stet checks these across all the nodes:
   answers and the same final counts on every replica. Every job was done once, and every replica
   committed just the transactions that were answered "committed".
 
-The audit takes a replica's word for when a part became durable.
+A part counts as durable there once a replica says so, and the simulator finds it in the logs of most
+of that shard's replicas.
 
 ### Only tested
 - That the protocol always passes that audit and finishes, under crashes, cut-off leaders, and lost,

@@ -21,7 +21,7 @@ fn trigger_of(event: Event) -> Trigger? {
     :committed(_) => :commit
     :aborted(_, _) => :abort
     :elected(_) => :election
-    :stored(_) => none  // Followers do this too.
+    :stored(_, _) => none  // Followers do this too.
   }
 }
 

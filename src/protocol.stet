@@ -28,7 +28,7 @@ pub type Record = prepare(Frozen<Part>) | commit(TxnId) | abort(TxnId)
 pub type Event =
   | granted(TxnId)
   | prepared(Frozen<Part>)
-  | stored(TxnId)  // Its part has become durable.
+  | stored(TxnId, position: Size)  // Its part, which is there in the log, has become durable.
   | voted(TxnId)
   | committed(TxnId)
   | aborted(TxnId, Cause)

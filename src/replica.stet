@@ -4,7 +4,7 @@ import ./leader { Effects, Leader, Mode }
 import ./ledger { Ledger }
 import ./protocol { Event, Message, Record, ToShard }
 import ./raft { Peer, Raft }
-import ./transactions { Shard }
+import ./transactions { Shard, TxnId }
 
 pub type Replication = raft.Message<Record>
 
@@ -55,6 +55,11 @@ pub fn Replica.crash(edit self) {
 
 pub fn Replica.is_leader(self) -> Bool { @leader is not none }
 
+// Whether this transaction's part is on its disk, at this position in the log.
+pub fn Replica.has_logged(self, id: TxnId, position: Size) -> Bool {
+  @raft.log.get(position)?.record is some(:prepare(part)) and part.id == id
+}
+
 // Whether it has nothing left to do, and has applied all that `leader` has logged.
 pub fn Replica.is_at_rest_with(self, leader: Replica) -> Bool {
   is_busy = @leader is some(own) and not own.is_idle()
@@ -103,7 +108,7 @@ fn Replica.apply(edit self, record: Record, edit effects: Effects) {
   match record {
     :prepare(part) => {
       @ledger.prepare(part)
-      effects.events.push(:stored(part.id))
+      effects.events.push(:stored(part.id, @applied))
     }
     :commit(id) => @ledger.commit(id)
     :abort(id) => @ledger.abort(id)

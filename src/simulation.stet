@@ -8,7 +8,7 @@ import ./ledger { Ledger }
 import ./network { Conditions, Network }
 import ./protocol { Event, Message }
 import ./replica { Replica, Replication, Seat }
-import ./transactions { Material, Shard, shard_of }
+import ./transactions { Material, Shard, TxnId, shard_of }
 import ./workload { Workload }
 
 pub data Setup {
@@ -208,6 +208,15 @@ fn sender(happening: Happening) -> Node? {
 
 fn World.observe(edit self, node: Node, event: Event) {
   @sightings.push(:replica(node, event))
-  if event is :stored(id) { @history.note_stored(id, node.shard) }
+  if event is :stored(id, position) and @is_on_most_disks(node.shard, id, position) {
+    @history.note_stored(id, node.shard)
+  }
+
   if event is :elected(term) { @history.note_elected(node.shard, term) }
+}
+
+// A replica may be wrong about what's durable, so its word alone won't do for the audit.
+fn World.is_on_most_disks(self, shard: Shard, id: TxnId, position: Size) -> Bool {
+  replicas = @shards[shard]
+  2 * replicas.count(replica => replica.has_logged(id, position)) > replicas.size
 }

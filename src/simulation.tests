@@ -105,6 +105,21 @@ test "a crashed leader forgets that it led, loses some of what it sent, and is i
   expect steps == 1
 }
 
+test "a part counts as durable only once most of its shard's disks have it, whoever says so" {
+  replicas: Size = each(2, 3, 4, 5)
+  var world = World(Setup { ..one_job_each([take_from_both(1)]), replicas }, :leaning)
+  leader = Node { shard: 0, peer: 0 }
+  for copies in 1..=replicas / 2 + 1 {
+    while world.shards[0].count(replica => replica.has_logged(txn(0), 0)) < copies { world.step() }
+    world.observe(leader, :stored(txn(0), 1))
+    expect not world.history.attempts[txn(0)].stored.has(0)
+    world.observe(leader, :stored(txn(0), 0))
+    expect world.history.attempts[txn(0)].stored.has(0) == (copies > replicas / 2)
+  }
+
+  expect not world.shards[0][0].has_logged(txn(1), 0)
+}
+
 // A small firm with little stock, on a poor network, whose leaders keep failing.
 fn stormy(seed: Int, trigger: Trigger?) -> Setup {
   var rng = random.new(seed)

@@ -22,7 +22,7 @@ fn action(event: Event) -> Text {
   match event {
     :granted(id) => "grants {id} its lock"
     :prepared(part) => "prepares {part.id}: {amounts(part.changes)}"
-    :stored(id) => "knows that {id} is durable"
+    :stored(id, _) => "knows that {id} is durable"
     :voted(id) => "votes yes for {id}"
     :committed(id) => "commits {id}"
     :aborted(id, :lock_lost) => "aborts {id}, whose lock was lost"
