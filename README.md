@@ -68,6 +68,7 @@ changed a material that it read, whether or not anyone named that one.
 - It meets all of its ledger's conditions, which aren't checked there at run time.
 
 **A crew:**
+- It sends no part until it has a grant from each of the job's shards.
 - A part carries every reading that its shard granted, and so every writer, and names all the job's
   shards. It makes that shard's changes, unless one of the job's counts is too low, and then none.
 - No part takes more than the count that it read.

@@ -26,6 +26,9 @@ pub type Crew {
 }
   claim @shard_count > 0
   claim every grant in @grants { grant.id == TxnId { crew: @number, serial: @serial } }
+  claim every at, grant in @grants {
+    @jobs_done < @jobs.size and shards_of(@jobs[@jobs_done], @shard_count).get(at) == grant.shard
+  }
 
 // What a crew may send.
 spec fn Crew.may_send(self, message: Message) -> Bool {
@@ -36,8 +39,16 @@ spec fn Crew.may_send(self, message: Message) -> Bool {
     :lock(lock) => lock.id == @id() and every material: Material {
       lock.materials.has(material) == (job.has(material) and material % @shard_count == shard)
     }
-    :prepare(part, term) => @has_read(part, shard, term) and @is_share(part, job, shard)
+    :prepare(part, term) =>
+      @has_all_grants(job) and @has_read(part, shard, term) and @is_share(part, job, shard)
     else => false
+  }
+}
+
+// Until then it can't know whether the job is short of stock.
+spec fn Crew.has_all_grants(self, job: Changes) -> Bool {
+  every material, _ in job {
+    any grant in @grants { grant.shard == material % @shard_count }
   }
 }
 
@@ -146,10 +157,11 @@ fn Crew.take_outcome(edit self, id: TxnId, outcome: Outcome) -> Output {
   Output { messages: @requests(), event: :heard(id, outcome) }
 }
 
-// The current job's shards. Every crew locks in ascending order, so they can't deadlock.
-fn Crew.route(self) -> List<Shard> {
-  shards = Set.of(@jobs[@jobs_done].keys().map(material => shard_of(material, @shard_count)))
-  shards.keys().sorted()
+fn Crew.route(self) -> List<Shard> { shards_of(@jobs[@jobs_done], @shard_count) }
+
+// A job's shards. Every crew locks in ascending order, so they can't deadlock.
+fn shards_of(job: Changes, shard_count: Size) -> List<Shard> {
+  Set.of(job.keys().map(material => shard_of(material, shard_count))).keys().sorted()
 }
 
 fn Crew.is_on(self, material: Material, shard: Shard) -> Bool {
