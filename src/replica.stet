@@ -103,6 +103,8 @@ fn Replica.apply(edit self, record: Record, edit effects: Effects) {
     entry.record is some(logged) and identical(logged, record)
   }
 
+  claim before Leader.note_durable(_, told, _) { identical(told, record) }
+
   if not may_apply(@ledger, record) { panic("the log has a record that no leader could have made") }
 
   match record {
