@@ -64,7 +64,8 @@ changed a material that it read, whether or not anyone named that one.
   trust from the log.
 - It undoes a prepared part only when another shard reports an abort, and then only that transaction
   and what's built on it. Without such a report, it aborts a new part only if that leaned on an
-  abort, or once a refusal of it is durable. Which parts it refuses is only audited and tested.
+  abort, or once its own refusal of it is durable.
+- It refuses only a new transaction that holds no lock from this term, or whose readings are stale.
 - It meets all of its ledger's conditions, which aren't checked there at run time.
 
 **A crew:**

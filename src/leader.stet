@@ -127,6 +127,16 @@ spec fn Leader.is_welcome(self, part: Part, granted_in: Term) -> Bool {
     and @ledger.may_prepare(part)
 }
 
+// It turns away only a new transaction that has lost its lock, or whose readings are stale.
+spec fn Leader.may_refuse(self, id: TxnId, message: ToShard) -> Bool {
+  @is_new(id) and match message {
+    :prepare(part, granted_in) =>
+      part.id == id and granted_in <= @term and not @is_welcome(part, granted_in)
+    :yes(voted, _) => voted == id and not @locks.held.has(id)
+    else => false
+  }
+}
+
 spec fn has_aborted(id: TxnId, before: Ledger, after: Ledger) -> Bool {
   before.outcome(id) != :aborted and after.outcome(id) == :aborted
 }
@@ -167,6 +177,10 @@ pub fn Leader.receive(edit self, message: ToShard, edit out: Effects) {
     }
   }
 
+  claim every id, _ in @refusals {
+    (old @refusals).has(id) or (old self).may_refuse(id, message)
+  }
+
   // It prepares a part just when that's new and current, and holds a lock from this term.
   claim every kept in @ledger.pending {
     (old @ledger.pending).has(kept)
@@ -200,9 +214,11 @@ pub fn Leader.note_durable(edit self, record: Record, edit out: Effects) {
   // A refusal takes effect only now that it's durable, and undoes nothing that was prepared.
   claim every id: TxnId {
     if has_aborted(id, old @ledger, @ledger) {
-      record == :abort(id) and not (old @ledger).is_pending(id)
+      record == :abort(id) and (old @refusals).has(id) and not (old @ledger).is_pending(id)
     }
   }
+
+  claim every id, _ in @refusals { (old @refusals).has(id) }
 
   @durable = proof_only(@durable + [record])
   match record {
@@ -218,7 +234,7 @@ pub fn Leader.note_durable(edit self, record: Record, edit out: Effects) {
 pub fn Leader.tick(edit self, edit out: Effects) {
   claim @stands_by(old out, out)
   claim identical(@heard, old @heard) and identical(@durable, old @durable)
-  claim only_commits(old @ledger, @ledger)
+  claim only_commits(old @ledger, @ledger) and identical(@refusals, old @refusals)
 
   @advance(edit out)
   for _, lock in @locks.held {
@@ -402,6 +418,7 @@ fn Leader.undo(edit self, id: TxnId, shards: [Shard], cause: Cause, edit out: Ef
   proved require @ledger.outcome(id) is none
   claim adds_outcomes(old out, out, @ledger)
   claim every part in @ledger.pending { (old @ledger.pending).has(part) }
+  claim every other, _ in @refusals { (old @refusals).has(other) }
   claim every other: TxnId {
     if other != id and has_aborted(other, old @ledger, @ledger) {
       (old @ledger).is_pending(id)
