@@ -147,6 +147,21 @@ spec fn leans_on_abort(part: Part, ledger: Ledger) -> Bool {
   }
 }
 
+// Whether the leader has itself done what this record tells its replicas to do.
+spec fn Leader.has_done(self, record: Record) -> Bool {
+  match record {
+    :prepare(part) => @ledger.is_pending(part.id) or @ledger.outcome(part.id) == :committed
+    :commit(id) => @ledger.outcome(id) == :committed
+    :abort(id) => @ledger.outcome(id) == :aborted or @refusals.has(id)
+  }
+}
+
+// Whether that's so of every record that has been added since `before`.
+spec fn Leader.answers_for(self, before: Effects, after: Effects) -> Bool {
+  only_adds_records(before, after)
+    and every at in before.records.size..after.records.size { @has_done(after.records[at]) }
+}
+
 // `ledger` has to hold the whole log, all of which is durable.
 pub fn Leader.new(shard: Shard, term: Term, mode: Mode, take ledger: Ledger) -> Leader {
   claim identical(result.ledger, ledger) and identical(result.inherited, ledger)
@@ -161,7 +176,7 @@ pub fn Leader.is_idle(self) -> Bool {
 }
 
 pub fn Leader.receive(edit self, message: ToShard, edit out: Effects) {
-  claim @stands_by(old out, out)
+  claim @stands_by(old out, out) and @answers_for(old out, out)
   claim identical(@heard, old @heard + [message]) and identical(@durable, old @durable)
 
   // It aborts only what another shard has aborted, or what leans on an abort.
@@ -208,7 +223,7 @@ pub fn Leader.receive(edit self, message: ToShard, edit out: Effects) {
 
 // Hears that one of its own records has become durable.
 pub fn Leader.note_durable(edit self, record: Record, edit out: Effects) {
-  claim @stands_by(old out, out)
+  claim @stands_by(old out, out) and @answers_for(old out, out)
   claim identical(@durable, old @durable + [record]) and identical(@heard, old @heard)
 
   // A refusal takes effect only now that it's durable, and undoes nothing that was prepared.
@@ -232,7 +247,7 @@ pub fn Leader.note_durable(edit self, record: Record, edit out: Effects) {
 
 // Repeats whatever hasn't been answered, in case it was lost.
 pub fn Leader.tick(edit self, edit out: Effects) {
-  claim @stands_by(old out, out)
+  claim @stands_by(old out, out) and @answers_for(old out, out)
   claim identical(@heard, old @heard) and identical(@durable, old @durable)
   claim only_commits(old @ledger, @ledger) and identical(@refusals, old @refusals)
 
@@ -309,6 +324,11 @@ spec fn only_commits(before: Ledger, after: Ledger) -> Bool {
   } and every part in after.pending { before.pending.has(part) }
 }
 
+// Each of these ballots is still open, unless its part has committed.
+spec fn Leader.keeps(self, ballots: Map<TxnId, Ballot>) -> Bool {
+  every id, _ in ballots { @ballots.has(id) or @ledger.outcome(id) == :committed }
+}
+
 spec fn only_adds_records(before: Effects, after: Effects) -> Bool {
   before.records.size <= after.records.size
     and every at, record in before.records { identical(after.records[at], record) }
@@ -317,7 +337,7 @@ spec fn only_adds_records(before: Effects, after: Effects) -> Bool {
 fn Leader.advance(edit self, edit out: Effects) {
   claim identical(self, Leader { ..old self, ledger: @ledger, ballots: @ballots, locks: @locks })
   claim only_commits(old @ledger, @ledger) and @stands_by(old out, out)
-  claim only_adds_records(old out, out)
+  claim @answers_for(old out, out) and @keeps(old @ballots)
 
   @commit_ready(edit out)
   @grant_locks(edit out)
@@ -327,14 +347,16 @@ fn Leader.advance(edit self, edit out: Effects) {
 // commits a whole chain.
 fn Leader.commit_ready(edit self, edit out: Effects) {
   claim identical(self, Leader { ..old self, ledger: @ledger, ballots: @ballots })
-  claim only_commits(old @ledger, @ledger) and only_adds_records(old out, out)
+  claim only_commits(old @ledger, @ledger) and @answers_for(old out, out)
+  claim @keeps(old @ballots)
   claim every sent in out.messages {
     was_sent(sent, old out) or is_outcome(sent, @ledger) or @is_vote(sent)
   }
 
   var at = 0
   while @ledger.pending.get(at) is some(part) {
-    invariant only_commits(old @ledger, @ledger) and only_adds_records(old out, out)
+    invariant only_commits(old @ledger, @ledger) and @answers_for(old out, out)
+    invariant @keeps(old @ballots)
 
     // Later commits leave the earlier votes and replies true.
     invariant every sent in out.messages {
@@ -384,6 +406,7 @@ fn Leader.commit(edit self, id: TxnId, edit out: Effects) {
   claim identical(self, Leader { ..old self, ledger: @ledger, ballots: @ballots })
   claim only_commits(old @ledger, @ledger) and adds_outcomes(old out, out, @ledger)
   claim identical(out.records, old out.records + [Record.commit(id)])
+  claim @ledger.outcome(id) == :committed and @keeps(old @ballots)
   claim every sent: Message {
     if (old self).is_vote(sent) { @is_vote(sent) }
   }
@@ -416,7 +439,8 @@ fn Leader.abort(edit self, id: TxnId, shards: [Shard], cause: Cause, edit out: E
 
 fn Leader.undo(edit self, id: TxnId, shards: [Shard], cause: Cause, edit out: Effects) {
   proved require @ledger.outcome(id) is none
-  claim adds_outcomes(old out, out, @ledger)
+  claim adds_outcomes(old out, out, @ledger) and identical(out.records, old out.records)
+  claim @ledger.outcome(id) == :aborted
   claim every part in @ledger.pending { (old @ledger.pending).has(part) }
   claim every other, _ in @refusals { (old @refusals).has(other) }
   claim every other: TxnId {
