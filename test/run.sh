@@ -25,6 +25,9 @@ grep -Eq '^transactions +[0-9]{1,3} ' out
 run --seed 1633 --crews 10 --jobs 9 --materials 6 --hop 1us --replication 3ms --loss 40 \
   --repeats 100 --failures 20
 
+# Here a large group once lost its leader, and never elected another.
+run --replicas 31 --loss 45 --jobs 10
+
 # With the default delays and no failures, leaning saves most of the time, and nothing aborts.
 run --failures 0
 grep -Eq '^Time saved: .* or [89][0-9]\.[0-9]%' out
