@@ -135,3 +135,21 @@ test "whatever is lost, repeated or restarted, durable records never change" (se
     expect node.durable_records()[..agreed.size] == agreed[..]
   }
 }
+
+test "a group of any size replaces its leader while most messages arrive" (seed: Int) {
+  var rng = random.new(seed)
+  size = rng.between(1, 60)
+  var group = Group(size, seed), ticks = 0
+  group.nodes[0].restart()
+  while not group.nodes.any(node => node.is_serving()) {
+    ticks += 1
+    expect ticks < 1000
+    for edit node in group.nodes { node.tick() }
+    for _ in 0..2 {
+      group.collect()
+      for message in take replace(edit group.in_flight, []) {
+        if rng.chance(0.55) { group.nodes[message.to].receive(message) }
+      }
+    }
+  }
+}
