@@ -117,6 +117,7 @@ pub fn Raft.tick<R: Copy + Owned>(edit self) {
 
   @ticks_to_election -= 1
   if @ticks_to_election == 0 { @stand_for_election() }
+  @ask_for_votes()
 }
 
 pub fn Raft.receive<R: Copy + Owned>(edit self, message: Message<R>) {
@@ -164,11 +165,15 @@ fn Raft.stand_for_election(edit self) {
   @voted_for = @me
   @role = :candidate(Set())
   @postpone_election()
-  for peer in @others() {
+  @count_vote(@me)
+}
+
+// A candidate asks at every tick, since a large group would seldom elect one at the first try.
+fn Raft.ask_for_votes(edit self) {
+  :candidate(votes) = @role else return
+  for peer in @others().filter(other => not votes.has(other)) {
     @send(peer, :ask_for_vote(@term_before(@log.size), @log.size))
   }
-
-  @count_vote(@me)
 }
 
 fn Raft.consider_candidate(edit self, candidate: Peer, last_term: Term, log_size: Size) {
