@@ -117,6 +117,15 @@ test "a replaced leader keeps out of what its successor granted" {
   expect leader.hear(:prepare(doomed, term + 1)) == Effects {}
 }
 
+test "what an earlier leader granted is refused in the usual way, even if it leaned on an abort" {
+  var leader = Leader(0, term, :leaning, stocked())
+  leader.hear(:decided(txn(1), :aborted))
+  readings: List<Reading> = [Reading { material: 0, count: 7, writer: txn(1) }]
+  doomed = Frozen.of(Part(txn(2), [0], readings, Map.of_pairs([(0, -4)])))
+  expect leader.hear(:prepare(doomed, term - 1)) == Effects { records: [:abort(txn(2))] }
+  expect leader.replicate(:abort(txn(2))).messages == [reply(2, :aborted)]
+}
+
 test "late copies of a lock and a prepare don't put a stale part on top of newer work" {
   var leader = Leader(0, term, :leaning, stocked())
   request: ToShard = :lock(Lock { id: txn(1), materials: [0] })
