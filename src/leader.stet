@@ -179,14 +179,17 @@ pub fn Leader.receive(edit self, message: ToShard, edit out: Effects) {
   claim @stands_by(old out, out) and @answers_for(old out, out)
   claim identical(@heard, old @heard + [message]) and identical(@durable, old @durable)
 
-  // It aborts only what another shard has aborted, or what leans on an abort.
+  // It aborts only what another shard has aborted, or what leans on an abort that it could have
+  // shown. Another leader would go on showing that work, and crews would spin between the two.
   claim every id: TxnId {
     if has_aborted(id, old @ledger, @ledger) {
       match message {
         :decided(root, :aborted) => id == root
           or any part in old @ledger.pending { part.id == id and leans_on_abort(part, @ledger) }
-        :prepare(part, _) =>
-          id == part.id and (old self).is_new(id) and leans_on_abort(part, old @ledger)
+        :prepare(part, granted_in) => id == part.id
+          and granted_in == @term
+          and (old self).is_new(id)
+          and leans_on_abort(part, old @ledger)
         else => false
       }
     }
