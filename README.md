@@ -63,8 +63,8 @@ changed a material that it read, whether or not anyone named that one.
 - It tells crews and shards only the outcomes in its ledger. Those that it inherited are taken on
   trust from the log.
 - It undoes a prepared part only when another shard reports an abort, and then only that transaction
-  and what's built on it. Without such a report, it aborts a new part only if that leaned on an
-  abort, or once its own refusal of it is durable.
+  and what's built on it. Without such a report, it aborts a new part only if that has a grant
+  from this term and leaned on an abort, or once its own refusal of it is durable.
 - It refuses only a new transaction that holds no lock from this term, or whose readings are stale.
 - It logs a prepare, a commit or an abort only if it has made that itself, or is refusing that part.
 - It meets all of its ledger's conditions, which aren't checked there at run time.

@@ -179,8 +179,7 @@ pub fn Leader.receive(edit self, message: ToShard, edit out: Effects) {
   claim @stands_by(old out, out) and @answers_for(old out, out)
   claim identical(@heard, old @heard + [message]) and identical(@durable, old @durable)
 
-  // It aborts only what another shard has aborted, or what leans on an abort that it could have
-  // shown. Another leader would go on showing that work, and crews would spin between the two.
+  // It aborts only what another shard has aborted, or what it let lean on an abort.
   claim every id: TxnId {
     if has_aborted(id, old @ledger, @ledger) {
       match message {
@@ -280,9 +279,13 @@ fn Leader.prepare(edit self, part: Frozen<Part>, granted_in: Term, edit out: Eff
 
   if not @is_new(part.id) {
     @reply_if_decided(part.id, edit out)
+  } else if granted_in < @term {
+    // Even if it leaned on an abort. The earlier leader may still be showing that work, so a crew
+    // that was told at once would go straight back and lean on it again.
+    @refuse(part.id, part.shards, edit out)
   } else if @ledger.aborted_writer(part) is some(writer) {
     @abort(part.id, part.shards, :leaned_on(writer), edit out)
-  } else if granted_in < @term or not @locks.is_held_by(part.id) {
+  } else if not @locks.is_held_by(part.id) {
     @refuse(part.id, part.shards, edit out)
   } else if not @ledger.is_current(part) {
     // It gave up the lock that it read under, and a late copy of its request has won another.

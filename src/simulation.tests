@@ -64,9 +64,11 @@ test "a lost prepare undoes the chain on it, while another shard's work carries 
   expect first_tries.count(attempt => not attempt.writers().is_empty()) == 3
 
   // A second try can be lost too, if the old leader's grant reaches the crew before the new one's.
+  // It then takes with it whatever leaned on it.
+  fallen = aborted.map(attempt => attempt.submission.id)
   expect aborted.all(attempt => {
     grant = attempt.submission.grants[0]
-    grant.shard == 0 and grant.term == 1
+    grant.shard == 0 and (grant.term == 1 or attempt.writers().any(writer => fallen.has(writer)))
   })
 
   expect result.has_counts([92, 92, 80])
