@@ -7,6 +7,9 @@
   any material is answered "out of stock", and changes nothing.
 - **What is the time saved measured against?** Against the same jobs and the same plan of failures,
   on shards that keep a result hidden until its transaction is decided.
+- **Must both runs meet the same failures?** Here a planned failure waits for its moment, which may
+  never come, so with the default options about one seed in fourteen is uneven, and the report says
+  so. Failing leaders at fixed job counts would be even, but would miss the awkward moments.
 
 ## Rules that must always hold
 1. No transaction is reported committed before everything it read from has committed.
@@ -34,6 +37,9 @@
   transaction's messages win it a lock again. A trace shows that as a lock that was lost.
 - A transaction that both lost its leader and read from an aborted one counts as part of a cascade.
 - With one replica, a record is durable at once, so `--replication` only sets the length of a tick.
+  Cutting that replica off does no harm, though it counts as a failure.
+- Lost messages can also unseat a leader. That isn't listed as a failure, but the transactions that
+  it loses count as "aborted with a leader".
 - `--loss` ends with the last job, so that the replicas can catch up before they're audited.
 - A run stalls if 10,000 ticks pass in which no job is finished and no leader is failed.
 - `--hop` and `--replication` are from 1us to 1m, so that the simulated clock doesn't run out.

@@ -20,9 +20,11 @@ chains and the cascaded aborts.
 
 `T3.8` is crew 3's eighth transaction, and `A <- B` means that B leans on A. Times are simulated, and
 the same options always give the same report. The exit code is 1 if the audit finds a broken rule,
-2 for a wrong option, and 3 if a run stalls, as it may when most messages are lost.
+2 for a wrong option, 3 if a run stalls, as it may when most messages are lost, and 101 if the output
+can't be written or a check inside a node fails.
 
-A run keeps its whole history in memory. 800,000 jobs take about 50 seconds and 2.3 GB.
+A run keeps its whole history in memory. 800,000 jobs take under a minute and 2.3 GB. Time also grows
+with the square of how many transactions wait in one line: 4,000 take about 5 seconds.
 
 ## How it works
 1. A crew locks and reads its counts, one shard at a time. Each count comes with the undecided
@@ -80,7 +82,7 @@ changed a material that it read, whether or not anyone named that one.
 **A replica's log:**
 - Its term never goes back, and it doesn't change its vote within one.
 - A leader counts an entry as durable only when its tally says that most of the group has stored it.
-  That the tally is true is only tested.
+  That the tally is true is only audited and tested.
 - A leader isn't told that a record is durable until the log says that it is.
 
 **The command** prints a report only of runs that have passed the audit.
@@ -105,8 +107,8 @@ At the end of every run, src/audit.stet checks these across all the nodes:
   answers and the same final counts on every replica. Every job was done once, and every replica
   committed just the transactions that were answered "committed".
 
-A part counts as durable there once a replica says so, and the simulator finds it in the logs of most
-of that shard's replicas.
+A part counts as durable there once a replica says so, and the simulator finds it in the logs of
+most of that shard's replicas.
 
 ### Only tested
 - That the protocol always passes that audit and finishes, under crashes, cut-off leaders, and lost,

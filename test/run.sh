@@ -19,8 +19,9 @@ done
 
 # A shard with two leaders mustn't drive the crews through thousands of doomed retries.
 for seed in 957 $(seq 1 300); do
-  run --seed "$seed" --crews 15 --jobs 6 --stock 5 --replicas 4 --hop 1us --repeats 100 --failures 80
-  grep -Eq '^transactions +[0-9]{1,3} ' out || { echo "a storm of retries with seed $seed"; exit 1; }
+  run --seed "$seed" --crews 15 --jobs 6 --stock 5 --replicas 4 --hop 1us --repeats 100 \
+    --failures 80
+  grep -Eq '^transactions +[0-9]{1,3} ' out || { echo "a storm with seed $seed"; exit 1; }
 done
 
 # Here late copies of a lock and a prepare once put an aborted transaction on top of newer work.
