@@ -1,6 +1,7 @@
 // Checks a finished run against the rules in NOTES.md. It's written from those rules, and shares no
 // logic with the nodes.
-import ./history { Attempt, History, Step }
+import ./history { Attempt, Ending, History, Step }
+import ./jobs { Answer, JobId }
 import ./simulation { Run }
 import ./transactions { Changes, Material, Reading, TxnId }
 import ./workload { Workload }
@@ -17,6 +18,8 @@ pub type Violation =
   | jobs_not_done_once(crew: Size)
   | wrong_final_count(Material)
   | replica_disagrees(TxnId)
+  | not_answered_once(crew: Size)
+  | wrong_answer(crew: Size)
 
 pub Violation is Shown {
   fn text(self) -> Text {
@@ -33,6 +36,8 @@ pub Violation is Shown {
       :jobs_not_done_once(crew) => "crew {crew} didn't do each of its jobs exactly once"
       :wrong_final_count(material) => "a replica's final count of material {material} is wrong"
       :replica_disagrees(id) => "a replica's ledger doesn't end with the answer that {id} was given"
+      :not_answered_once(crew) => "crew {crew} didn't give each of its jobs one final answer"
+      :wrong_answer(crew) => "crew {crew} gave a job a final answer that no shard had given it"
     }
   }
 }
@@ -52,6 +57,36 @@ pub fn check(workload: Workload, run: Run) {
   }
 
   for _, attempt in run.history.attempts { check_replicas(run, attempt) }
+  check_answers(run.history, endings_by_crew(workload, run.history))
+}
+
+// The ending of each of each crew's jobs. There has to be just one, and they have to come in order.
+fn endings_by_crew(workload: Workload, history: History) -> List<List<Ending>> {
+  var endings = List.filled(workload.jobs.size, List<Ending>())
+  for ending in history.endings {
+    JobId { crew, at } = ending.job
+    if at != endings[crew].size { fail Violation.not_answered_once(crew) }
+    endings[crew].push(ending)
+  }
+
+  for crew, jobs in workload.jobs {
+    if endings[crew].size != jobs.size { fail Violation.not_answered_once(crew) }
+  }
+
+  endings
+}
+
+// A job is answered only after its commit was reported, and is "done" just if that made its
+// changes.
+fn check_answers(history: History, endings: [List<Ending>]) {
+  for id, attempt in history.attempts {
+    if attempt.outcome() != :committed { continue }
+    ending = endings[id.crew][attempt.submission.job]
+    due: Answer = if attempt.submission.changes.is_empty() { :out_of_stock } else { :done }
+    if ending.answer != due or ending.step < attempt.replies[0].step {
+      fail Violation.wrong_answer(id.crew)
+    }
+  }
 }
 
 // A writer's abort excuses its readers' aborts, so a leader's word for who that is won't do.

@@ -183,3 +183,18 @@ test "one replica with the right count, but without the commits" {
   spoiled.run.ledgers[0][2] = Ledger(Map.of_pairs([(0, 2)]))
   expect spoiled.violation() == :replica_disagrees(spoiled.first)
 }
+
+test "a job with no final answer, or with two" {
+  var spoiled = sample()
+  last = spoiled.run.history.endings.remove(1)
+  spoiled.run.history.endings.extend(List.filled(each(0, 2), last))
+  expect spoiled.violation() == :not_answered_once(last.job.crew)
+}
+
+test "a final answer that isn't what was committed, or comes before the commit was reported" {
+  var spoiled = sample()
+  ending = spoiled.run.history.endings[0]
+  spoiled.run.history.endings[0] =
+    each(Ending { ..ending, answer: :out_of_stock }, Ending { ..ending, step: 1 })
+  expect spoiled.violation() == :wrong_answer(ending.job.crew)
+}

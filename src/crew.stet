@@ -1,5 +1,6 @@
 // The rules that a crew follows. It does its jobs one at a time, each as a transaction, and starts
 // a job again as a new transaction if that's aborted.
+import ./jobs { Answer, JobId }
 import ./locks { Lock }
 import ./protocol { Grant, Message, ToCrew }
 import ./raft { Term }
@@ -10,21 +11,30 @@ import ./transactions { Changes, Material, Outcome, Part, Shard, TxnId, shard_of
 pub data Submission { id: TxnId, job: Size, grants: List<Grant>, changes: Changes }
 
 // What a crew has just done. Only the simulator listens.
-pub type Event = submitted(Submission) | heard(TxnId, Outcome)
+pub type Event =
+  | began(TxnId, Try)
+  | submitted(Submission)
+  | heard(TxnId, Outcome)
+  | finished(JobId, Answer)
 
-pub data Output { messages: List<Message> = [], event: Event? = none }
+// Which of a job's transactions this is, counting from 1.
+pub data Try { job: JobId, number: Size }
+
+pub data Output { messages: List<Message> = [], events: List<Event> = [] }
 
 pub type Crew {
   number: Size,
   shard_count: Size,
   jobs: List<Changes>,
   jobs_done: Size = 0,
+  tries: Size = 0,  // of the next job, so it's 0 until that starts
   serial: Size = 1,
   grants: List<Grant> = [],  // from the first shards of the route
   newest_terms: Map<Shard, Term> = Map(),
   has_sent_this_tick: Bool = false,
 }
   claim @shard_count > 0
+  claim if @tries == 0 { @grants.is_empty() } else { @jobs_done < @jobs.size }
   claim every grant in @grants { grant.id == TxnId { crew: @number, serial: @serial } }
   claim every at, grant in @grants {
     @jobs_done < @jobs.size and shards_of(@jobs[@jobs_done], @shard_count).get(at) == grant.shard
@@ -90,10 +100,19 @@ pub fn Crew.new(number: Size, shard_count: Size, take jobs: List<Changes>) -> Cr
   Crew { number, shard_count, jobs }
 }
 
-pub fn Crew.is_done(self) -> Bool { @jobs_done == @jobs.size }
+pub fn Crew.is_working(self) -> Bool { @tries > 0 }
 
-// Sends the current request again if it has gone a whole tick without an answer. The first tick
-// starts the first job.
+// Starts the next job, if there is one and the last is over.
+pub fn Crew.take_up_job(edit self) -> Output? {
+  claim if result is some(output) {
+    every sent in output.messages { @may_send(sent) }
+  }
+
+  if @is_working() or @jobs_done >= @jobs.size { return none }
+  @begin_try()
+}
+
+// Sends the current request again if it has gone a whole tick without an answer.
 pub fn Crew.tick(edit self) -> Output {
   claim every sent in result.messages { @may_send(sent) }
   claim identical(self, Crew { ..old self, has_sent_this_tick: @has_sent_this_tick })
@@ -107,11 +126,12 @@ pub fn Crew.receive(edit self, message: ToCrew) -> Output {
 
   // A job is done when its transaction commits, and is tried again only when that aborts.
   claim identical(@jobs, old @jobs) and @number == old @number
-  claim if message is :decided(id, outcome) and id == (old self).id() {
+  claim if message is :decided(id, outcome) and id == (old self).id() and (old self).is_working() {
     @serial == old @serial + 1
-      and @jobs_done == old @jobs_done + if outcome == :committed { 1 } else { 0 }
+      and @jobs_done == old @jobs_done + (if outcome == :committed { 1 } else { 0 })
+      and @tries == if outcome == :committed { 0 } else { old @tries + 1 }
   } else {
-    @serial == old @serial and @jobs_done == old @jobs_done
+    @serial == old @serial and @jobs_done == old @jobs_done and @tries == old @tries
   }
 
   // It keeps each grant as it came, until that transaction is over.
@@ -127,6 +147,14 @@ pub fn Crew.receive(edit self, message: ToCrew) -> Output {
 
 fn Crew.id(self) -> TxnId { TxnId { crew: @number, serial: @serial } }
 
+fn Crew.job_id(self) -> JobId { JobId { crew: @number, at: @jobs_done } }
+
+fn Crew.begin_try(edit self) -> Output {
+  @tries += 1
+  @has_sent_this_tick = true
+  Output { messages: @requests(), events: [:began(@id(), Try { job: @job_id(), number: @tries })] }
+}
+
 fn Crew.take_grant(edit self, grant: Grant) -> Output {
   // A leader that's cut off goes on granting locks after it has been replaced.
   edit newest_term = @newest_terms.get_or_insert(grant.shard, grant.term)
@@ -138,6 +166,7 @@ fn Crew.take_grant(edit self, grant: Grant) -> Output {
     return Output { messages: [:to_shard(grant.shard, :release(grant.id))] }
   }
 
+  if not @is_working() { return Output {} }
   route = @route()
   if route.get(@grants.size) != grant.shard { return Output {} }
   @grants.push(grant)
@@ -145,16 +174,28 @@ fn Crew.take_grant(edit self, grant: Grant) -> Output {
   if @grants.size < route.size { return Output { messages: @requests() } }
 
   submission = Submission { id: @id(), job: @jobs_done, grants: @grants, changes: @changes() }
-  Output { messages: @requests(), event: :submitted(submission) }
+  Output { messages: @requests(), events: [:submitted(submission)] }
 }
 
 fn Crew.take_outcome(edit self, id: TxnId, outcome: Outcome) -> Output {
-  if id != @id() { return Output {} }
-  if outcome == :committed { @jobs_done += 1 }
+  if id != @id() or not @is_working() { return Output {} }
+  answer: Answer = if @has_stock_for(@jobs[@jobs_done]) { :done } else { :out_of_stock }
   @serial += 1
   @grants.clear()
-  @has_sent_this_tick = true
-  Output { messages: @requests(), event: :heard(id, outcome) }
+  var output = match outcome {
+    :committed => @finish_job(answer)
+    :aborted => @begin_try()
+  }
+
+  output.events.insert(0, :heard(id, outcome))
+  output
+}
+
+fn Crew.finish_job(edit self, answer: Answer) -> Output {
+  job = @job_id()
+  @jobs_done += 1
+  @tries = 0
+  Output { events: [:finished(job, answer)] }
 }
 
 fn Crew.route(self) -> List<Shard> { shards_of(@jobs[@jobs_done], @shard_count) }
@@ -172,7 +213,7 @@ fn Crew.is_on(self, material: Material, shard: Shard) -> Bool {
 fn Crew.requests(self) -> List<Message> {
   claim every sent in result { @may_send(sent) }
 
-  if @is_done() { return [] }
+  if not @is_working() { return [] }
   if @route().get(@grants.size) is some(shard) {
     materials = @jobs[@jobs_done].keys().filter(material => @is_on(material, shard))
     return [:to_shard(shard, :lock(Lock { id: @id(), materials }))]

@@ -2,7 +2,16 @@ import ./helpers { txn }
 import ./transactions { Reading }
 
 // Crew 1, whose one job takes 4 of material 3 on shard 1, and adds 2 of material 0 on shard 0.
-fn fitter() -> Crew { Crew(1, 2, [Map.of_pairs([(3, -4), (0, 2)])]) }
+fn idle_fitter() -> Crew { Crew(1, 2, [Map.of_pairs([(3, -4), (0, 2)])]) }
+
+// The same, once it has started that job.
+fn fitter() -> Crew {
+  var crew = idle_fitter()
+  _ = crew.take_up_job()
+  crew
+}
+
+const first_job = JobId { crew: 1, at: 0 }
 
 fn lock(shard: Shard, material: Material, serial: Size = 1) -> Message {
   :to_shard(shard, :lock(Lock { id: TxnId { crew: 1, serial }, materials: [material] }))
@@ -29,8 +38,13 @@ fn Crew.read_count(edit self, count: Int) -> ignorable List<Message> {
 }
 
 test "a crew locks its shards in order, and ignores a repeated grant" {
-  var crew = fitter()
-  expect crew.tick().messages == [lock(0, 0)]
+  var crew = idle_fitter()
+  expect crew.take_up_job() == Output {
+    messages: [lock(0, 0)],
+    events: [:began(txn(1), Try { job: first_job, number: 1 })],
+  }
+
+  expect crew.take_up_job() is none
   first = granted(0, Reading { material: 0, count: 0 })
   expect crew.receive(first).messages == [lock(1, 3)]
   expect crew.receive(first).messages == []
@@ -56,17 +70,29 @@ test "an unanswered request is repeated after a whole tick" {
 test "an aborted job starts again, and the old transaction's messages don't disturb it" {
   var crew = fitter()
   crew.read_count(4)
-  expect crew.receive(:decided(txn(1), :aborted)).messages == [lock(0, 0, serial: 2)]
+  retry: Event = :began(TxnId { crew: 1, serial: 2 }, Try { job: first_job, number: 2 })
+  expect crew.receive(:decided(txn(1), :aborted))
+    == Output { messages: [lock(0, 0, serial: 2)], events: [:heard(txn(1), :aborted), retry] }
   expect crew.receive(:decided(txn(1), :aborted)) == Output {}
   expect crew.receive(granted(0, Reading { material: 0, count: 0 })).messages
     == [:to_shard(0, :release(txn(1)))]
 }
 
-test "a committed job is done once" {
+test "a committed job is answered once, as done or as out of stock" {
   var crew = fitter()
-  crew.read_count(4)
-  expect crew.receive(:decided(txn(1), :committed)) == Output { event: :heard(txn(1), :committed) }
-  expect crew.receive(:decided(txn(1), :committed)) == Output {} and crew.is_done()
+  (count, answer) = each((4, Answer.done), (3, Answer.out_of_stock))
+  crew.read_count(count)
+  expect crew.receive(:decided(txn(1), :committed))
+    == Output { events: [:heard(txn(1), :committed), :finished(first_job, answer)] }
+  expect crew.receive(:decided(txn(1), :committed)) == Output {}
+  expect not crew.is_working() and crew.take_up_job() is none
+}
+
+test "a crew that hasn't started its job sends nothing, whatever it's told" {
+  var crew = idle_fitter()
+  expect crew.receive(granted(0, none_left)) == Output {}
+  expect crew.receive(:decided(txn(1), each(Outcome.all))) == Output {}
+  expect crew.tick() == Output {}
 }
 
 test "a grant from a leader that's known to be replaced is ignored" {

@@ -1,6 +1,7 @@
 // What an observer of every node saw in one run. The audit and the report are made from it.
-import ./crew { Submission }
+import ./crew { Submission, Try }
 import ./failures { Failure }
+import ./jobs { Answer, JobId }
 import ./raft { Peer, Term }
 import ./transactions { Outcome, Shard, TxnId }
 
@@ -24,6 +25,12 @@ pub fn Attempt.writers(self) -> List<TxnId> {
   @submission.grants.flat_map(grant => grant.readings.filter_map(reading => reading.writer))
 }
 
+// When a crew began a transaction, which is before it asked for any lock.
+pub data Start { which: Try, time: Duration, step: Step }
+
+// A job's final answer, and when its crew had it.
+pub data Ending { job: JobId, answer: Answer, time: Duration, step: Step }
+
 pub data Election { shard: Shard, term: Term, step: Step }
 
 pub data Node { shard: Shard, peer: Peer }
@@ -33,9 +40,21 @@ pub data Strike { time: Duration, node: Node, failure: Failure }
 
 pub data History {
   attempts: Map<TxnId, Attempt> = Map(),  // in the order that they were submitted
+  starts: Map<TxnId, Start> = Map(),
+  endings: List<Ending> = [],
   elections: List<Election> = [],
   strikes: List<Strike> = [],
   steps: Step = 0,
+}
+
+pub fn History.note_began(edit self, id: TxnId, which: Try, time: Duration) {
+  step = @next_step()
+  @starts[id] = Start { which, time, step }
+}
+
+pub fn History.note_finished(edit self, job: JobId, answer: Answer, time: Duration) {
+  step = @next_step()
+  @endings.push(Ending { job, answer, time, step })
 }
 
 pub fn History.note_submitted(edit self, take submission: Submission) {

@@ -62,7 +62,7 @@ data Problem { exit_code: u8, message: Text }
 
 fn run(setup: Setup, mode: Mode, traced: Mode?) -> Run {
   simulation.watch(setup, mode, (time, sighting) => {
-    if traced == mode { Console.print(timeline.line(time, sighting)) }
+    if traced == mode and timeline.line(time, sighting) is some(line) { Console.print(line) }
   }) catch stalled {
     progress = "{stalled.jobs_done} of {setup.workload.job_count()} jobs done"
     fail Problem { exit_code: 3, message: "the {mode.name} run stalled with {progress}" }

@@ -128,7 +128,10 @@ fn World.is_at_rest(self) -> Bool {
 
 fn World.step(edit self) {
   match @network.next() else panic("every replica always has a tick due") {
-    :message(:to_crew(number, message), _) => @handle_crew_output(@crews[number].receive(message))
+    :message(:to_crew(number, message), _) => {
+      @handle_crew_output(@crews[number].receive(message))
+      @keep_busy(number)
+    }
     :message(:to_shard(shard, message), _) => for peer in 0..@shards[shard].size {
       @step_replica(Node { shard, peer }, replica => replica.receive(message))
     }
@@ -138,8 +141,9 @@ fn World.step(edit self) {
       @step_replica(node, replica => replica.receive_replication(message))
     }
     :crew_tick(number) => {
+      @keep_busy(number)  // The first tick starts the first job.
       @handle_crew_output(@crews[number].tick())
-      if not @crews[number].is_done() { @network.schedule(@tick, :crew_tick(number)) }
+      if @crews[number].is_working() { @network.schedule(@tick, :crew_tick(number)) }
     }
     :replica_tick(node) => {
       @step_replica(node, replica => replica.tick())
@@ -154,13 +158,23 @@ fn World.step(edit self) {
 
 fn World.is_cut_off(self, node: Node) -> Bool { @outages.get(node) == :cut_off }
 
+fn World.keep_busy(edit self, number: Size) {
+  if @crews[number].take_up_job() is some(output) { @handle_crew_output(output) }
+}
+
 fn World.handle_crew_output(edit self, take output: crew.Output) {
   for message in take output.messages { @network.send(:hop, :message(message, none)) }
-  event = output.event else return
+  for event in take output.events { @observe_crew(event) }
+}
+
+fn World.observe_crew(edit self, take event: crew.Event) {
   @sightings.push(:crew(event))
-  match event {
+  match take event {
+    :began(id, which) => @history.note_began(id, which, @network.now)
     :submitted(submission) => @history.note_submitted(submission)
-    :heard(_, outcome) => if outcome == :committed {
+    :heard(_, _) => {}
+    :finished(job, answer) => {
+      @history.note_finished(job, answer, @network.now)
       @jobs_done += 1
       @last_job_at = @network.now
     }

@@ -6,11 +6,13 @@ import ./simulation { Sighting }
 import ./transactions { Changes, Reading }
 import ./workload { material_name }
 
-pub fn line(time: Duration, sighting: Sighting) -> Text {
+// Returns none for a sighting that a trace leaves out.
+pub fn line(time: Duration, sighting: Sighting) -> Text? {
   what = match sighting {
     :replica(node, event) => "{node_name(node)} {action(event)}"
     :crew(:submitted(submission)) => "crew {submission.id.crew} {submitted(submission)}"
     :crew(:heard(id, outcome)) => "crew {id.crew} hears that {id} {outcome.name}"
+    :crew(:began(_, _)) | :crew(:finished(_, _)) => return none
     :strike(node, failure) => "FAILURE: {node_name(node)} {failure}"
     :recovery(node) => "{node_name(node)} is back"
   }
