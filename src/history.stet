@@ -47,6 +47,13 @@ pub data History {
   steps: Step = 0,
 }
 
+// For each job that started, the time from then until its crew heard its final answer.
+pub fn History.waits(self) -> List<Duration> {
+  var started = Map<JobId, Duration>()
+  for _, start in @starts { _ = started.get_or_insert(start.which.job, start.time) }
+  @endings.filter_map(ending => started.get(ending.job).map(time => ending.time - time))
+}
+
 pub fn History.note_began(edit self, id: TxnId, which: Try, time: Duration) {
   step = @next_step()
   @starts[id] = Start { which, time, step }

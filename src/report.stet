@@ -58,8 +58,12 @@ fn figures(run: Run) -> List<(Text, Text)> {
   })
 
   found = dependencies.cascades(run.history)
+  waits = run.history.waits()
+  longest_wait = waits.max() else panic("every run starts at least one job")
   [
     ("time for all jobs", milliseconds(run.duration)),
+    ("mean wait", milliseconds(mean(waits))),
+    ("longest wait", milliseconds(longest_wait)),
     ("leader failures", run.history.strikes.size.with_commas()),
     ("transactions", attempts.size.with_commas()),
     ("  leaned on another", leaned.with_commas()),
@@ -68,6 +72,13 @@ fn figures(run: Run) -> List<(Text, Text)> {
     ("  aborted with a leader", found.size.with_commas()),
     ("  aborted in a cascade", found.sum(cascade => cascade.dependents.size).with_commas()),
   ]
+}
+
+// Rounds down to a microsecond. The total may be more than a Duration can hold.
+fn mean(times: [Duration]) -> Duration {
+  require not times.is_empty()
+
+  Int(times.sum(time => i128(time.micros())) / times.size) * 1us
 }
 
 fn time_saved(leaning: Duration, waiting: Duration) -> Text {

@@ -1,6 +1,7 @@
-import ./crew { Submission }
+import ./crew { Submission, Try }
 import ./failures { Failure }
 import ./helpers { txn }
+import ./jobs { JobId }
 import ./ledger { Ledger }
 import ./network { Conditions }
 import ./protocol { Grant }
@@ -16,6 +17,13 @@ test time_saved {
   1s, 4s => "Time saved: 3,000.000 ms, or 75.0% of the time with waiting.\n"
   5s, 4s => "Time lost: 1,000.000 ms, or 25.0% of the time with waiting.\n"
   4s, 4s => "Time saved: none.\n"
+}
+
+const ages = 24h * 365 * 30_000  // A Duration holds only one of these.
+
+test mean {
+  [1us, 2us, 2us]    => 1us
+  [ages, ages, ages] => ages
 }
 
 test "long chains are counted in ranges" {
@@ -37,13 +45,18 @@ test "the largest cascade comes first, and a long one is cut short" {
   ]
 }
 
-// An amount of 0 is a job that found too little stock.
+// An amount of 0 is a job that found too little stock. Crew n waits from 1 ms until n ms.
 fn History.add(edit self, crew: Size, amount: Int, outcome: Outcome, writer: TxnId? = none) {
   changes: Changes = if amount == 0 { Map() } else { Map.of_pairs([(0, amount)]) }
   reading = Reading { material: 0, count: 10, writer }
   grant = Grant { id: txn(crew), shard: 0, term: 1, readings: [reading] }
+  job = JobId { crew, at: 0 }
+  @note_began(txn(crew), Try { job, number: 1 }, 1ms)
   @note_submitted(Submission { id: txn(crew), job: 0, grants: [grant], changes })
   @note_reply(txn(crew), outcome)
+  if outcome == :committed {
+    @note_finished(job, if amount == 0 { :out_of_stock } else { :done }, crew * 1ms)
+  }
 }
 
 // One failure brings down four transactions, and then three commit.
@@ -65,6 +78,8 @@ fn eventful() -> Run {
 test "the figures count each kind of transaction" {
   expect figures(eventful()).map(((label, figure)) => "{label.trim()}: {figure}") == [
     "time for all jobs: 5.000 ms",
+    "mean wait: 5.000 ms",
+    "longest wait: 6.000 ms",
     "leader failures: 1",
     "transactions: 7",
     "leaned on another: 5",

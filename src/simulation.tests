@@ -177,3 +177,13 @@ test "however many nodes there are, a run ends and passes if most messages arriv
   result = run(setup, Mode.all[rng.below(2)])
   expect audit.check(setup.workload, result) succeeds
 }
+
+test "a crew's waits add up to its whole day, retries included" (seed: Int, mode: Mode) {
+  workload = Workload { stock: [5, 5], jobs: [List.filled(4, take_from_both(2))] }
+  crash = Failure { after_jobs: 1, trigger: :grant, kind: :crash, ticks: 30 }
+  conditions = Conditions { ..clear, loss: 10 }
+  result =
+    run(Setup { seed, shards: 2, replicas: 3, conditions, workload, failures: [crash] }, mode)
+  waits = result.history.waits()
+  expect waits.size == 4 and waits.sum(wait => wait.micros()) == result.duration.micros()
+}
