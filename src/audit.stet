@@ -20,6 +20,8 @@ pub type Violation =
   | replica_disagrees(TxnId)
   | not_answered_once(crew: Size)
   | wrong_answer(crew: Size)
+  | started_early(TxnId)
+  | wrong_skip(crew: Size)
 
 pub Violation is Shown {
   fn text(self) -> Text {
@@ -38,6 +40,8 @@ pub Violation is Shown {
       :replica_disagrees(id) => "a replica's ledger doesn't end with the answer that {id} was given"
       :not_answered_once(crew) => "crew {crew} didn't give each of its jobs one final answer"
       :wrong_answer(crew) => "crew {crew} gave a job a final answer that no shard had given it"
+      :started_early(id) => "{id} began before all that its job is after were reported done"
+      :wrong_skip(crew) => "crew {crew} skipped a job too soon, or without the cause that it gave"
     }
   }
 }
@@ -48,7 +52,8 @@ pub fn check(workload: Workload, run: Run) {
     check_outcome(run.history, attempt)
   }
 
-  counts = replay(workload, run.history)
+  endings = endings_by_crew(workload, run.history)
+  counts = replay(workload, run.history, endings)
   for material, count in counts {
     ledgers = run.ledgers[material % run.ledgers.size]
     if ledgers.any(ledger => ledger.count(material) != count) {
@@ -57,7 +62,9 @@ pub fn check(workload: Workload, run: Run) {
   }
 
   for _, attempt in run.history.attempts { check_replicas(run, attempt) }
-  check_answers(run.history, endings_by_crew(workload, run.history))
+  check_answers(run.history, endings)
+  check_starts(workload, run.history, endings)
+  for ending in run.history.endings { check_skip(workload, ending, endings) }
 }
 
 // The ending of each of each crew's jobs. There has to be just one, and they have to come in order.
@@ -86,6 +93,29 @@ fn check_answers(history: History, endings: [List<Ending>]) {
     if ending.answer != due or ending.step < attempt.replies[0].step {
       fail Violation.wrong_answer(id.crew)
     }
+  }
+}
+
+// A job's every transaction begins after all that the job is after were answered "done".
+fn check_starts(workload: Workload, history: History, endings: [List<Ending>]) {
+  for id, attempt in history.attempts {
+    start = history.starts.get(id) else fail Violation.started_early(id)
+    for earlier in workload.jobs[id.crew][attempt.submission.job].after {
+      before = endings[earlier.crew][earlier.at]
+      if before.answer != :done or before.step > start.step { fail Violation.started_early(id) }
+    }
+  }
+}
+
+// A skip comes after the answers of all that the job is after, and names the first that wasn't
+// done.
+fn check_skip(workload: Workload, ending: Ending, endings: [List<Ending>]) {
+  :skipped(cause) = ending.answer else return
+  JobId { crew, at } = ending.job
+  awaited = workload.jobs[crew][at].after.map(earlier => endings[earlier.crew][earlier.at])
+  if awaited.any(before => before.step > ending.step)
+      or awaited.first_where(before => before.answer != :done)?.job != cause {
+    fail Violation.wrong_skip(crew)
   }
 }
 
@@ -154,16 +184,22 @@ fn check_replicas(run: Run, attempt: Attempt) {
 // Runs the committed transactions one at a time, and returns the final counts. Each was submitted
 // while it held all its locks, so that order has to explain every reading. What each one read from
 // is worked out afresh, in case a leader failed to name a writer.
-fn replay(workload: Workload, history: History) -> List<Int> {
+fn replay(workload: Workload, history: History, endings: [List<Ending>]) -> List<Int> {
+  due = endings.map(
+    own => own.filter(ending => ending.answer is not :skipped(_)).map(ending => ending.job.at)
+  )
   var counts = workload.stock, jobs_done = List.filled(workload.jobs.size, 0)
   var reported = List.filled(counts.size, Step(0))  // when each count's writer was first answered
   for id, attempt in history.attempts {
     if attempt.outcome() != :committed { continue }
     submission = attempt.submission
-    if submission.job != jobs_done[id.crew] { fail Violation.jobs_not_done_once(id.crew) }
+    if due[id.crew].get(jobs_done[id.crew]) != submission.job {
+      fail Violation.jobs_not_done_once(id.crew)
+    }
+
     jobs_done[id.crew] += 1
 
-    job = workload.jobs[id.crew][submission.job]
+    job = workload.jobs[id.crew][submission.job].changes
     check_work(attempt, job, counts)
 
     answered = attempt.replies[0].step
@@ -178,7 +214,7 @@ fn replay(workload: Workload, history: History) -> List<Int> {
     }
   }
 
-  for crew, jobs in workload.jobs {
+  for crew, jobs in due {
     if jobs_done[crew] != jobs.size { fail Violation.jobs_not_done_once(crew) }
   }
 

@@ -1,12 +1,14 @@
 // Each test spoils a sound run in one way, to show that the audit notices.
+import ./helpers { first_job, txn }
 import ./history { Election, Reply }
+import ./jobs { Job }
 import ./ledger { Ledger }
 import ./network { Conditions }
 import ./simulation { Setup }
 
 // Two crews each take 4 of the same material, and the second leans on the first.
 fn two_jobs() -> Workload {
-  job: Changes = Map.of_pairs([(0, -4)])
+  job = Job { changes: Map.of_pairs([(0, -4)]) }
   Workload { stock: [10], jobs: [[job], [job]] }
 }
 
@@ -60,7 +62,7 @@ test "an early reply, though a later one was in time" {
 }
 
 test "a reply before one of two parts was durable" {
-  job: Changes = Map.of_pairs([(0, -1), (1, -1)])
+  job = Job { changes: Map.of_pairs([(0, -1), (1, -1)]) }
   workload = Workload { stock: [1, 1], jobs: [[job]] }
   var run =
     simulation.run(Setup { seed: 1, shards: 2, replicas: 3, conditions, workload }, :leaning)
@@ -197,4 +199,61 @@ test "a final answer that isn't what was committed, or comes before the commit w
   spoiled.run.history.endings[0] =
     each(Ending { ..ending, answer: :out_of_stock }, Ending { ..ending, step: 1 })
   expect spoiled.violation() == :wrong_answer(ending.job.crew)
+}
+
+// Crew n has job n. Job 0 is done, 1 is after it and is out of stock, and 2 and 3 are skipped.
+fn jobs_in_line() -> Workload {
+  afters: List<List<Size>> = [[], [0], [0, 1], [2, 1]]
+  jobs = afters.map(after => {
+    List.filled(1, Job { changes: Map.of_pairs([(0, -6)]), after: after.map(first_job) })
+  })
+
+  Workload { stock: [10], jobs }
+}
+
+fn run_in_line() -> Run {
+  setup = Setup { seed: 1, shards: 1, replicas: 3, conditions, workload: jobs_in_line() }
+  simulation.run(setup, :leaning)
+}
+
+test "a job that starts before the one that it's after is answered" {
+  var run = run_in_line()
+  expect check(jobs_in_line(), run) succeeds
+  run.history.starts[txn(1)].step = run.history.endings[0].step - 1
+  expect check(jobs_in_line(), run) fails :started_early(txn(1))
+}
+
+test "a job that starts, though one that it's after was out of stock" {
+  var workload = jobs_in_line()
+  workload.jobs[2][0].after = [first_job(0)]
+  workload.jobs[3][0].after = [first_job(1)]
+  var run =
+    simulation.run(Setup { seed: 1, shards: 1, replicas: 3, conditions, workload }, :leaning)
+  expect check(workload, run) succeeds
+  run.history.starts[txn(2)].step = 1000
+  workload.jobs[2][0].after.push(first_job(1))
+  expect check(workload, run) fails :started_early(txn(2))
+}
+
+test "a skip that comes too soon, or names the wrong job" {
+  var run = run_in_line()
+  ending = run.history.endings[3]
+  expect ending.answer == :skipped(first_job(2))
+  run.history.endings[3] = each(
+    Ending { ..ending, step: run.history.endings[2].step - 1 },
+    Ending { ..ending, answer: :skipped(first_job(1)) },
+  )
+  expect check(jobs_in_line(), run) fails :wrong_skip(3)
+}
+
+test "a skip of a job whose earlier ones were all done" {
+  var workload = jobs_in_line()
+  workload.jobs[2][0].after.truncate(each(0, 1))
+  expect check(workload, run_in_line()) fails :wrong_skip(2)
+}
+
+test "a job that's answered as skipped, though it committed" {
+  var run = run_in_line()
+  run.history.endings[1].answer = :skipped(first_job(0))
+  expect check(jobs_in_line(), run) fails :jobs_not_done_once(1)
 }

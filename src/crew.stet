@@ -1,6 +1,7 @@
 // The rules that a crew follows. It does its jobs one at a time, each as a transaction, and starts
-// a job again as a new transaction if that's aborted.
-import ./jobs { Answer, JobId }
+// a job again as a new transaction if that's aborted. A job that's after others waits for word of
+// them, and is skipped unless they were all done.
+import ./jobs { Answer, Job, JobId }
 import ./locks { Lock }
 import ./protocol { Grant, Message, ToCrew }
 import ./raft { Term }
@@ -25,8 +26,10 @@ pub data Output { messages: List<Message> = [], events: List<Event> = [] }
 pub type Crew {
   number: Size,
   shard_count: Size,
-  jobs: List<Changes>,
-  jobs_done: Size = 0,
+  jobs: List<Job>,
+  jobs_done: Size = 0,  // including those that it skipped
+  word: Map<JobId, Answer> = Map(),  // the final answers that it has been told
+  answered: Size = 0,  // It has word of at least this many at the front of the next job's `after`.
   tries: Size = 0,  // of the next job, so it's 0 until that starts
   serial: Size = 1,
   grants: List<Grant> = [],  // from the first shards of the route
@@ -37,14 +40,15 @@ pub type Crew {
   claim if @tries == 0 { @grants.is_empty() } else { @jobs_done < @jobs.size }
   claim every grant in @grants { grant.id == TxnId { crew: @number, serial: @serial } }
   claim every at, grant in @grants {
-    @jobs_done < @jobs.size and shards_of(@jobs[@jobs_done], @shard_count).get(at) == grant.shard
+    @jobs_done < @jobs.size
+      and shards_of(@jobs[@jobs_done].changes, @shard_count).get(at) == grant.shard
   }
 
 // What a crew may send.
 spec fn Crew.may_send(self, message: Message) -> Bool {
   :to_shard(shard, request) = message else return false
   if request is :release(id) { return id != @id() }
-  job = @jobs.get(@jobs_done) else return false
+  job = @jobs.get(@jobs_done)?.changes else return false
   match request {
     :lock(lock) => lock.id == @id() and every material: Material {
       lock.materials.has(material) == (job.has(material) and material % @shard_count == shard)
@@ -94,22 +98,36 @@ spec fn Crew.is_short(self, job: Changes) -> Bool {
   }
 }
 
-pub fn Crew.new(number: Size, shard_count: Size, take jobs: List<Changes>) -> Crew {
-  require shard_count > 0 and jobs.all(job => not job.is_empty())
+pub fn Crew.new(number: Size, shard_count: Size, take jobs: List<Job>) -> Crew {
+  require shard_count > 0 and jobs.all(job => not job.changes.is_empty())
 
   Crew { number, shard_count, jobs }
 }
 
 pub fn Crew.is_working(self) -> Bool { @tries > 0 }
 
-// Starts the next job, if there is one and the last is over.
+// Hears the final answer of a job that one of its own is after.
+pub fn Crew.take_word(edit self, job: JobId, answer: Answer) {
+  _ = @word.get_or_insert(job, answer)
+}
+
+// Starts or skips the next job, if there is one, the last is over and nothing holds it.
 pub fn Crew.take_up_job(edit self) -> Output? {
   claim if result is some(output) {
     every sent in output.messages { @may_send(sent) }
   }
 
   if @is_working() or @jobs_done >= @jobs.size { return none }
-  @begin_try()
+  while @jobs[@jobs_done].after.get(@answered) is some(earlier) {
+    if not @word.has(earlier) { return none }
+    @answered += 1
+  }
+
+  @answered = 0
+  match @jobs[@jobs_done].after.first_where(earlier => @word[earlier] != :done) {
+    some(cause) => @finish_job(:skipped(cause))
+    none => @begin_try()
+  }
 }
 
 // Sends the current request again if it has gone a whole tick without an answer.
@@ -179,7 +197,7 @@ fn Crew.take_grant(edit self, grant: Grant) -> Output {
 
 fn Crew.take_outcome(edit self, id: TxnId, outcome: Outcome) -> Output {
   if id != @id() or not @is_working() { return Output {} }
-  answer: Answer = if @has_stock_for(@jobs[@jobs_done]) { :done } else { :out_of_stock }
+  answer: Answer = if @has_stock_for(@jobs[@jobs_done].changes) { :done } else { :out_of_stock }
   @serial += 1
   @grants.clear()
   var output = match outcome {
@@ -198,7 +216,7 @@ fn Crew.finish_job(edit self, answer: Answer) -> Output {
   Output { events: [:finished(job, answer)] }
 }
 
-fn Crew.route(self) -> List<Shard> { shards_of(@jobs[@jobs_done], @shard_count) }
+fn Crew.route(self) -> List<Shard> { shards_of(@jobs[@jobs_done].changes, @shard_count) }
 
 // A job's shards. Every crew locks in ascending order, so they can't deadlock.
 fn shards_of(job: Changes, shard_count: Size) -> List<Shard> {
@@ -215,7 +233,7 @@ fn Crew.requests(self) -> List<Message> {
 
   if not @is_working() { return [] }
   if @route().get(@grants.size) is some(shard) {
-    materials = @jobs[@jobs_done].keys().filter(material => @is_on(material, shard))
+    materials = @jobs[@jobs_done].changes.keys().filter(material => @is_on(material, shard))
     return [:to_shard(shard, :lock(Lock { id: @id(), materials }))]
   }
 
@@ -224,7 +242,7 @@ fn Crew.requests(self) -> List<Message> {
 
 // The whole job if there's stock for it, and otherwise nothing.
 fn Crew.changes(self) -> Changes {
-  job = @jobs[@jobs_done]
+  job = @jobs[@jobs_done].changes
   if @has_stock_for(job) { job } else { Map() }
 }
 
@@ -245,7 +263,7 @@ fn count_in(grant: Grant, material: Material) -> Int {
 fn Crew.part(self, grant: Grant) -> Part {
   proved require @grants.has(grant)
   claim result.id == @id() and result.readings == grant.readings
-  claim @is_share(result, @jobs[@jobs_done], grant.shard)
+  claim @is_share(result, @jobs[@jobs_done].changes, grant.shard)
 
   var changes = @changes()
   changes.retain((material, _) => @is_on(material, grant.shard))

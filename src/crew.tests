@@ -1,8 +1,10 @@
-import ./helpers { txn }
+import ./helpers { first_job, txn }
 import ./transactions { Reading }
 
 // Crew 1, whose one job takes 4 of material 3 on shard 1, and adds 2 of material 0 on shard 0.
-fn idle_fitter() -> Crew { Crew(1, 2, [Map.of_pairs([(3, -4), (0, 2)])]) }
+fn idle_fitter() -> Crew {
+  Crew(1, 2, [Job { changes: Map.of_pairs([(3, -4), (0, 2)]) }])
+}
 
 // The same, once it has started that job.
 fn fitter() -> Crew {
@@ -10,8 +12,6 @@ fn fitter() -> Crew {
   _ = crew.take_up_job()
   crew
 }
-
-const first_job = JobId { crew: 1, at: 0 }
 
 fn lock(shard: Shard, material: Material, serial: Size = 1) -> Message {
   :to_shard(shard, :lock(Lock { id: TxnId { crew: 1, serial }, materials: [material] }))
@@ -41,7 +41,7 @@ test "a crew locks its shards in order, and ignores a repeated grant" {
   var crew = idle_fitter()
   expect crew.take_up_job() == Output {
     messages: [lock(0, 0)],
-    events: [:began(txn(1), Try { job: first_job, number: 1 })],
+    events: [:began(txn(1), Try { job: first_job(1), number: 1 })],
   }
 
   expect crew.take_up_job() is none
@@ -70,7 +70,7 @@ test "an unanswered request is repeated after a whole tick" {
 test "an aborted job starts again, and the old transaction's messages don't disturb it" {
   var crew = fitter()
   crew.read_count(4)
-  retry: Event = :began(TxnId { crew: 1, serial: 2 }, Try { job: first_job, number: 2 })
+  retry: Event = :began(TxnId { crew: 1, serial: 2 }, Try { job: first_job(1), number: 2 })
   expect crew.receive(:decided(txn(1), :aborted))
     == Output { messages: [lock(0, 0, serial: 2)], events: [:heard(txn(1), :aborted), retry] }
   expect crew.receive(:decided(txn(1), :aborted)) == Output {}
@@ -83,7 +83,7 @@ test "a committed job is answered once, as done or as out of stock" {
   (count, answer) = each((4, Answer.done), (3, Answer.out_of_stock))
   crew.read_count(count)
   expect crew.receive(:decided(txn(1), :committed))
-    == Output { events: [:heard(txn(1), :committed), :finished(first_job, answer)] }
+    == Output { events: [:heard(txn(1), :committed), :finished(first_job(1), answer)] }
   expect crew.receive(:decided(txn(1), :committed)) == Output {}
   expect not crew.is_working() and crew.take_up_job() is none
 }
@@ -108,4 +108,38 @@ test "a grant from a leader that's known to be replaced is ignored" {
   expect crew.receive(:granted(Grant { id: txn(1), shard: 0, term: 5, readings })) == Output {}
   expect crew.receive(:granted(Grant { id: txn(1), shard: 0, term: 6, readings })).messages
     == [lock(1, 3)]
+}
+
+// Crew 1, whose first job is after those of crews 5 and 6, and whose second is after nothing.
+fn follower() -> Crew {
+  changes: Changes = Map.of_pairs([(0, 1)])
+  Crew(1, 2, [Job { changes, after: [first_job(5), first_job(6)] }, Job { changes }])
+}
+
+test "a job is held until all that it's after are done, in any order" {
+  var crew = follower()
+  for other in each([5, 6], [6, 5]) {
+    expect crew.take_up_job() is none and crew.tick() == Output {}
+    crew.take_word(first_job(other), :done)
+  }
+
+  expect crew.take_up_job()?.messages == [lock(0, 0)]
+}
+
+test "a skip waits for every answer, names the first that wasn't done, and frees the crew" {
+  var crew = follower()
+  bad: Answer = each(:out_of_stock, :skipped(first_job(9)))
+  crew.take_word(first_job(6), bad)
+  expect crew.take_up_job() is none
+
+  (other, cause) = each((Answer.done, first_job(6)), (bad, first_job(5)))
+  crew.take_word(first_job(5), other)
+  expect crew.take_up_job() == Output { events: [:finished(first_job(1), :skipped(cause))] }
+  expect crew.take_up_job()?.messages == [lock(0, 0)]
+}
+
+test "a job that's sure to be skipped still holds its crew" {
+  var crew = follower()
+  crew.take_word(first_job(5), :out_of_stock)
+  expect crew.take_up_job() is none
 }

@@ -1,7 +1,6 @@
 import ./crew { Submission, Try }
 import ./failures { Failure }
-import ./helpers { txn }
-import ./jobs { JobId }
+import ./helpers { first_job, txn }
 import ./ledger { Ledger }
 import ./network { Conditions }
 import ./protocol { Grant }
@@ -50,7 +49,7 @@ fn History.add(edit self, crew: Size, amount: Int, outcome: Outcome, writer: Txn
   changes: Changes = if amount == 0 { Map() } else { Map.of_pairs([(0, amount)]) }
   reading = Reading { material: 0, count: 10, writer }
   grant = Grant { id: txn(crew), shard: 0, term: 1, readings: [reading] }
-  job = JobId { crew, at: 0 }
+  job = first_job(crew)
   @note_began(txn(crew), Try { job, number: 1 }, 1ms)
   @note_submitted(Submission { id: txn(crew), job: 0, grants: [grant], changes })
   @note_reply(txn(crew), outcome)

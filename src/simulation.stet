@@ -3,6 +3,7 @@ import random
 import ./crew { Crew }
 import ./failures { Failure, Kind }
 import ./history { History, Node, Strike }
+import ./jobs { Answer, JobId }
 import ./leader { Mode }
 import ./ledger { Ledger }
 import ./network { Conditions, Network }
@@ -38,6 +39,7 @@ const stall_ticks = 10_000
 type Happening =
   | message(Message, from: Node?)  // A crew isn't a Node.
   | replication(Shard, Replication)
+  | word(to: Size, JobId, Answer)  // It passes between crews at once, and is never lost.
   | crew_tick(Size)
   | replica_tick(Node)
   | recovery(Node)
@@ -46,6 +48,8 @@ type World {
   tick: Duration,
   network: Network<Happening>,
   crews: List<Crew>,
+  followers: Map<JobId, Set<Size>>,  // the crews that have a job after each one
+  resting: Set<Size> = Set(),  // the crews whose ticks have stopped, since they have no job in hand
   shards: List<List<Replica>>,
   failures: List<Failure>,  // those still to come
   outages: Map<Node, Kind> = Map(),
@@ -101,7 +105,25 @@ fn World.new(setup: Setup, mode: Mode) -> World {
     }
   }
 
-  World { tick, network, crews, shards, failures: setup.failures }
+  World {
+    tick,
+    network,
+    crews,
+    followers: followers_in(setup.workload),
+    shards,
+    failures: setup.failures,
+  }
+}
+
+fn followers_in(workload: Workload) -> Map<JobId, Set<Size>> {
+  var followers = Map<JobId, Set<Size>>()
+  for number, jobs in workload.jobs {
+    for job in jobs {
+      for earlier in job.after { followers.get_or_insert(earlier, Set()).add(number) }
+    }
+  }
+
+  followers
 }
 
 fn starting_counts(setup: Setup, shard: Shard) -> Map<Material, Int> {
@@ -140,10 +162,18 @@ fn World.step(edit self) {
       if @is_cut_off(node) or @is_cut_off(Node { shard, peer: message.from }) { return }
       @step_replica(node, replica => replica.receive_replication(message))
     }
+    :word(number, job, answer) => {
+      @crews[number].take_word(job, answer)
+      @keep_busy(number)
+    }
     :crew_tick(number) => {
       @keep_busy(number)  // The first tick starts the first job.
       @handle_crew_output(@crews[number].tick())
-      if @crews[number].is_working() { @network.schedule(@tick, :crew_tick(number)) }
+      if @crews[number].is_working() {
+        @network.schedule(@tick, :crew_tick(number))
+      } else {
+        @resting.add(number)
+      }
     }
     :replica_tick(node) => {
       @step_replica(node, replica => replica.tick())
@@ -158,8 +188,12 @@ fn World.step(edit self) {
 
 fn World.is_cut_off(self, node: Node) -> Bool { @outages.get(node) == :cut_off }
 
+// Has the crew go on through its jobs, until it's at work, is held or has finished them all.
 fn World.keep_busy(edit self, number: Size) {
-  if @crews[number].take_up_job() is some(output) { @handle_crew_output(output) }
+  while @crews[number].take_up_job() is some(output) { @handle_crew_output(output) }
+  if @crews[number].is_working() and @resting.swap_remove(number) {
+    @network.schedule(@tick, :crew_tick(number))
+  }
 }
 
 fn World.handle_crew_output(edit self, take output: crew.Output) {
@@ -177,6 +211,8 @@ fn World.observe_crew(edit self, take event: crew.Event) {
       @history.note_finished(job, answer, @network.now)
       @jobs_done += 1
       @last_job_at = @network.now
+      followers = @followers.get(job) else return
+      for number in followers { @network.schedule(0s, :word(number, job, answer)) }
     }
   }
 }
@@ -216,7 +252,7 @@ fn sender(happening: Happening) -> Node? {
   match happening {
     :message(_, from) => from
     :replication(shard, message) => Node { shard, peer: message.from }
-    :crew_tick(_) | :replica_tick(_) | :recovery(_) => none
+    :word(_, _, _) | :crew_tick(_) | :replica_tick(_) | :recovery(_) => none
   }
 }
 

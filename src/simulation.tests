@@ -1,6 +1,7 @@
 import ./audit
 import ./failures { Trigger }
-import ./helpers { txn }
+import ./helpers { first_job, txn }
+import ./jobs { Job }
 import ./transactions { Changes }
 import ./workload { Firm }
 
@@ -8,7 +9,11 @@ const clear = Conditions { hop: 500us, replication: 10ms }
 
 // Two shards, with one material each, and one job for each crew.
 fn one_job_each(jobs: [Changes], stock: Int = 100) -> Setup {
-  workload = Workload { stock: [stock, stock], jobs: jobs.map(job => List.filled(1, job)) }
+  workload = Workload {
+    stock: [stock, stock],
+    jobs: jobs.map(changes => List.filled(1, Job { changes })),
+  }
+
   Setup { seed: 1, shards: 2, replicas: 3, conditions: clear, workload }
 }
 
@@ -50,8 +55,8 @@ test "a network that delivers nothing is given up on" {
 }
 
 test "a lost prepare undoes the chain on it, while another shard's work carries on" {
-  chain = List.filled(4, List.filled(1, take_from_both(2)))
-  elsewhere: Changes = Map.of_pairs([(2, -1)])
+  chain = List.filled(4, List.filled(1, Job { changes: take_from_both(2) }))
+  elsewhere = Job { changes: Map.of_pairs([(2, -1)]) }
   workload = Workload { stock: [100, 100, 100], jobs: chain + [List.filled(20, elsewhere)] }
   cut = Failure { after_jobs: 0, trigger: :grant, kind: :cut_off, ticks: 30 }
   setup = Setup { seed: 1, shards: 3, replicas: 3, conditions: clear, workload, failures: [cut] }
@@ -179,11 +184,50 @@ test "however many nodes there are, a run ends and passes if most messages arriv
 }
 
 test "a crew's waits add up to its whole day, retries included" (seed: Int, mode: Mode) {
-  workload = Workload { stock: [5, 5], jobs: [List.filled(4, take_from_both(2))] }
+  workload = Workload { stock: [5, 5], jobs: [List.filled(4, Job { changes: take_from_both(2) })] }
   crash = Failure { after_jobs: 1, trigger: :grant, kind: :crash, ticks: 30 }
   conditions = Conditions { ..clear, loss: 10 }
   result =
     run(Setup { seed, shards: 2, replicas: 3, conditions, workload, failures: [crash] }, mode)
   waits = result.history.waits()
   expect waits.size == 4 and waits.sum(wait => wait.micros()) == result.duration.micros()
+}
+
+test "a held job starts the moment that word comes, which is when its wait begins" (
+  seed: Int,
+  mode: Mode,
+) {
+  conditions = Conditions { ..clear, loss: 30 }
+  var setup = Setup { ..one_job_each(List.filled(3, take_from_both(2))), seed, conditions }
+  setup.workload.jobs[1][0].after = [first_job(0)]
+  setup.workload.jobs[2][0].after = [first_job(1), first_job(0)]
+  result = run(setup, mode)
+  History { starts, endings, .. } = result.history
+  expect starts[txn(1)].time == endings[0].time and starts[txn(2)].time == endings[1].time
+  expect result.history.waits().sum(wait => wait.micros()) == result.duration.micros()
+  expect result.has_counts([94, 94])
+}
+
+test "skips spread at once, lock nothing and have no wait" {
+  var setup = one_job_each(List.filled(50, take_from_both(2)), stock: 1)
+  for crew in 1..50 { setup.workload.jobs[crew][0].after = [first_job(crew - 1)] }
+  result = run(setup, each(Mode.all))
+  expect result.history.endings.size == 50 and result.history.starts.keys() == [txn(0)]
+  expect result.history.waits() == [result.duration]
+}
+
+test "jobs that are after others keep the rules whenever leaders fail" (seed: Int, mode: Mode) {
+  set_time_limit(120s)
+  var setup = stormy(seed, none), rng = random.stream(seed, 1)
+  crews = setup.workload.jobs.size
+  for edit jobs in setup.workload.jobs {
+    for at in 1..jobs.size {
+      for _ in 0..rng.below(3) {
+        jobs[at].after.push_unique(JobId { crew: rng.below(crews), at: rng.below(at) })
+      }
+    }
+  }
+
+  result = run(setup, mode)
+  expect audit.check(setup.workload, result) succeeds
 }

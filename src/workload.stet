@@ -1,10 +1,11 @@
 // The firm's starting stock, and the jobs that its crews have to do.
 import random
+import ./jobs { Job }
 import ./transactions { Changes, Material }
 
 pub data Workload {
-  stock: List<Int>,           // the starting count of each material
-  jobs: List<List<Changes>>,  // each crew's jobs, in order
+  stock: List<Int>,       // the starting count of each material
+  jobs: List<List<Job>>,  // each crew's jobs, in order
 }
 
 pub fn Workload.job_count(self) -> Int { @jobs.sum(jobs => jobs.size) }
@@ -16,7 +17,7 @@ const max_materials_per_job = 3
 pub fn generate(firm: Firm, seed: u64) -> Workload {
   var rng = random.new(seed)
   jobs = List.filled_by(firm.crews, _ => {
-    List.filled_by(firm.jobs_per_crew, _ => random_job(firm.materials, edit rng))
+    List.filled_by(firm.jobs_per_crew, _ => Job { changes: random_job(firm.materials, edit rng) })
   })
 
   Workload { stock: List.filled(firm.materials, Int(firm.stock)), jobs }

@@ -5,8 +5,8 @@ test "every job changes one to three of the firm's materials" (seed: u64, materi
   expect workload.job_count() == 30 and workload.stock == List.filled(materials, 7)
   for jobs in workload.jobs {
     for job in jobs {
-      expect 1 <= job.size <= 3
-      expect job.all((material, amount) => material < materials and amount != 0)
+      expect 1 <= job.changes.size <= 3
+      expect job.changes.all((material, amount) => material < materials and amount != 0)
     }
   }
 }
