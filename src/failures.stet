@@ -1,7 +1,9 @@
 // When and how leaders fail. A plan goes by the jobs done and not by the clock, so that a fast run
 // and a slow one can follow the same plan.
 import random
+import ./jobs { JobId }
 import ./protocol { Event }
+import ./transactions { Material, Shard, TxnId, shard_of }
 
 // What a leader has just done when it fails. Some of these only happen after another failure.
 pub table Trigger | description: Str                           | follows_failure: Bool {
@@ -76,4 +78,49 @@ pub fn take_triggered(edit plan: List<Failure>, jobs_done: Size, events: [Event]
   }
 
   none
+}
+
+// A failure of the leader that keeps this material, for when it reaches its moment with this job.
+pub data Staged { job: JobId, material: Material, trigger: Trigger, kind: Kind }
+
+const staged_outage_ticks = 30
+
+// The staged failures that are still to come. Those that wait for the same moment stay in order.
+pub type Stage { waiting: Map<(JobId, Shard, Trigger), Deque<Kind>> }
+
+pub fn Stage.new(staged: [Staged], shard_count: Size) -> Stage {
+  var stage = Stage { waiting: Map() }
+  for line in staged {
+    moment = (line.job, shard_of(line.material, shard_count), line.trigger)
+    stage.waiting.get_or_insert(moment, Deque()).push_back(line.kind)
+  }
+
+  stage
+}
+
+// Removes and returns the failure that's staged for the earliest of these events on this shard.
+pub fn Stage.take_triggered(
+  edit self,
+  shard: Shard,
+  events: [Event],
+  job_of: fn(TxnId) -> JobId,
+) -> Failure? {
+  if @waiting.is_empty() { return none }
+  for event in events {
+    trigger = trigger_of(event) else continue
+    id = transaction_of(event) else continue
+    edit kinds = @waiting.get((job_of(id), shard, trigger)) else continue
+    kind = kinds.pop_front() else continue
+    return Failure { after_jobs: 0, trigger, kind, ticks: staged_outage_ticks }
+  }
+
+  none
+}
+
+fn transaction_of(event: Event) -> TxnId? {
+  match event {
+    :granted(id) | :stored(id, _) | :voted(id) | :committed(id) | :aborted(id, _) => id
+    :prepared(part) => part.id
+    :elected(_) => none
+  }
 }

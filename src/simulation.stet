@@ -1,7 +1,7 @@
 // Runs the crews and the replicas on a simulated network, until every job is done.
 import random
 import ./crew { Crew }
-import ./failures { Failure, Kind }
+import ./failures { Failure, Kind, Stage, Staged }
 import ./history { History, Node, Strike }
 import ./jobs { Answer, JobId }
 import ./leader { Mode }
@@ -19,6 +19,7 @@ pub data Setup {
   conditions: Conditions,
   workload: Workload,
   failures: List<Failure> = [],
+  staged: List<Staged> = [],
 } where shards > 0 and replicas > 0
 
 pub data Run {
@@ -52,6 +53,7 @@ type World {
   resting: Set<Size> = Set(),  // the crews whose ticks have stopped, since they have no job in hand
   shards: List<List<Replica>>,
   failures: List<Failure>,  // those still to come
+  stage: Stage,
   outages: Map<Node, Kind> = Map(),
   history: History = History {},
   sightings: List<Sighting> = [],  // from the current step
@@ -112,6 +114,7 @@ fn World.new(setup: Setup, mode: Mode) -> World {
     followers: followers_in(setup.workload),
     shards,
     failures: setup.failures,
+    stage: Stage(setup.staged, setup.shards),
   }
 }
 
@@ -232,9 +235,10 @@ fn World.step_replica(edit self, node: Node, act: fn(edit Replica) -> replica.Ou
   }
 
   if output.events.is_empty() or @outages.has(node) { return }
-  if failures.take_triggered(edit @failures, @jobs_done, output.events) is some(failure) {
-    @strike(node, failure)
-  }
+  staged = @stage.take_triggered(node.shard, output.events, id => @history.starts[id].which.job)
+  failure =
+    staged else failures.take_triggered(edit @failures, @jobs_done, output.events) else return
+  @strike(node, failure)
 }
 
 fn World.strike(edit self, node: Node, failure: Failure) {

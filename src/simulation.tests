@@ -231,3 +231,39 @@ test "jobs that are after others keep the rules whenever leaders fail" (seed: In
   result = run(setup, mode)
   expect audit.check(setup.workload, result) succeeds
 }
+
+test "a staged failure comes just after its moment, and lasts 30 ticks" {
+  trigger: Trigger = each(:grant, :prepare, :vote, :commit)
+  staged = Staged { job: first_job(1), material: 1, trigger, kind: each(Kind.all) }
+  setup = Setup { ..one_job_each(List.filled(3, take_from_both(2))), staged: [staged] }
+  leader = Node { shard: 1, peer: 0 }
+  var moments = List<Duration>(), recoveries = List<Duration>()
+  result = watch(setup, each(Mode.all), (time, sighting) => {
+    is_moment = match sighting {
+      :replica(node, :granted(id)) => (node, id, trigger) == (leader, txn(1), :grant)
+      :replica(node, :prepared(part)) => (node, part.id, trigger) == (leader, txn(1), :prepare)
+      :replica(node, :voted(id)) => (node, id, trigger) == (leader, txn(1), :vote)
+      :replica(node, :committed(id)) => (node, id, trigger) == (leader, txn(1), :commit)
+      else => false
+    }
+
+    if is_moment { moments.push(time) }
+    if sighting is :recovery(_) { recoveries.push(time) }
+  })
+
+  expect result.history.strikes.map(strike => (strike.time, strike.node, strike.failure.kind))
+    == [(moments[0], leader, staged.kind)]
+  expect recoveries == [moments[0] + clear.tick() * 30]
+  expect result.has_counts([94, 94])
+}
+
+test "a staged failure spares a leader that's still cut off, and waits for the next" {
+  first = Staged { job: first_job(0), material: 0, trigger: :grant, kind: :cut_off }
+  second = Staged { ..first, trigger: :prepare, kind: :crash }
+  result =
+    run(Setup { ..one_job_each([take_from_both(2)]), staged: [first, second] }, each(Mode.all))
+  strikes = result.history.strikes
+  expect strikes.map(strike => strike.failure.trigger) == [:grant, :prepare]
+  expect strikes[0].node.peer == 0 and strikes[1].node.peer != 0
+  expect result.has_counts([98, 98])
+}
