@@ -1,12 +1,16 @@
 // The firm's starting stock, and the jobs that its crews have to do.
 import random
-import ./jobs { Job }
+import ./jobs { Job, JobId }
 import ./transactions { Changes, Material }
 
 pub data Workload {
   stock: List<Int>,       // the starting count of each material
   jobs: List<List<Job>>,  // each crew's jobs, in order
+  names: Names? = none,   // Drawn work has none.
 }
+
+// What a firm calls things in its own day. Each is in the order of its file.
+pub data Names { materials: List<Text>, crews: List<Text>, jobs: Map<JobId, Text> }
 
 pub fn Workload.job_count(self) -> Int { @jobs.sum(jobs => jobs.size) }
 
