@@ -4,6 +4,7 @@ import io
 import random
 import system
 import ./audit
+import ./day { Day }
 import ./failures { Trigger }
 import ./leader { Mode }
 import ./network { Conditions, Delay, Percent }
@@ -23,42 +24,66 @@ type Positive = u32 where it >= 1, "must be at least 1"
 
 // Simulates shards that let transactions use results that are still being replicated.
 data Options {
-  seed: Int = 1,              // the same seed and options give the same report
-  crews: Positive = 8,        // how many crews work at once
-  jobs: Positive = 50,        // how many jobs each crew does
-  materials: Positive = 4,    // how many counts they share
-  stock: u32 = 100,           // the starting count of each material
-  shards: Positive = 3,       // how many shards the materials are dealt among
-  replicas: Positive = 3,     // how many nodes each shard has
-  hop: Delay = 500us,         // the mean time for a message to or from a shard
-  replication: Delay = 10ms,  // the time for a message between replicas
-  loss: Percent = 0,          // the percentage of messages that are lost
-  repeats: Percent = 0,       // the percentage of messages that arrive again later
-  failures: u32 = 4,          // how many leader failures to plan
-  fail_at: Trigger?,          // what a leader has just done when it fails, if not a mix
-  trace: Mode?,               // first print each event of this run
+  seed: Int = 1,                // the same seed and options give the same report
+  day: cli.File? = none,        // read the materials, jobs and failures from this file
+  crews: Positive? = none,      // how many crews work at once (8 by default)
+  jobs: Positive? = none,       // how many jobs each crew does (50 by default)
+  materials: Positive? = none,  // how many counts they share (4 by default)
+  stock: u32? = none,           // the starting count of each material (100 by default)
+  shards: Positive = 3,         // how many shards the materials are dealt among
+  replicas: Positive = 3,       // how many nodes each shard has
+  hop: Delay = 500us,           // the mean time for a message to or from a shard
+  replication: Delay = 10ms,    // the time for a message between replicas
+  loss: Percent = 0,            // the percentage of messages that are lost
+  repeats: Percent = 0,         // the percentage of messages that arrive again later
+  failures: u32? = none,        // how many leader failures to draw (4 by default, or 0 with --day)
+  fail_at: Trigger?,            // what a leader has just done when it fails, if not a mix
+  trace: Mode?,                 // first print each event of this run
 }
+  where day is none or crews is none, "--crews can't be used with --day",
+    day is none or jobs is none, "--jobs can't be used with --day",
+    day is none or materials is none, "--materials can't be used with --day",
+    day is none or stock is none, "--stock can't be used with --day"
 
 Options is cli.Cli { fail_at as "--fail-at", trace as "--trace" }
 
+// Why there's no report.
+data Problem { exit_code: u8, message: Text }
+
 fn setup_for(options: Options) -> Setup {
-  Options { seed, crews, materials, stock, hop, replication, loss, repeats, .. } = options
+  Options { seed, hop, replication, loss, repeats, .. } = options
   var seeds = random.stream(seed, 1)
-  firm = Firm { crews, jobs_per_crew: options.jobs, materials, stock }
-  work = workload.generate(firm, seeds.next())
-  plan = failures.plan(options.failures, work.job_count(), options.fail_at, seeds.next())
+  work_seed = seeds.next()
+  today = match options.day {
+    some(file) => read_day(file.path())
+    none => Day { workload: workload.generate(firm_for(options), work_seed), staged: [] }
+  }
+
+  count = options.failures else if options.day is none { 4 } else { 0 }
+  plan = failures.plan(count, today.workload.job_count(), options.fail_at, seeds.next())
   Setup {
     seed,
     shards: options.shards,
     replicas: options.replicas,
     conditions: Conditions { hop, replication, loss, repeats },
-    workload: work,
+    workload: today.workload,
     failures: plan,
+    staged: today.staged,
   }
 }
 
-// Why there's no report.
-data Problem { exit_code: u8, message: Text }
+fn firm_for(options: Options) -> Firm {
+  Firm {
+    crews: options.crews else 8,
+    jobs_per_crew: options.jobs else 50,
+    materials: options.materials else 4,
+    stock: options.stock else 100,
+  }
+}
+
+fn read_day(path: Path) -> Day {
+  day.parse(io.read_text(path)) catch e { fail Problem { exit_code: 2, message: "--day: {e}" } }
+}
 
 fn run(setup: Setup, mode: Mode, traced: Mode?) -> Run {
   simulation.watch(setup, mode, (time, sighting) => {

@@ -1,5 +1,5 @@
 // These tests run the real main on a simulated machine.
-import server/scenarios { CommandResult, run_command }
+import server/scenarios { CommandResult, run_command, write_file }
 
 fn with_tool(scene: fn()) { scenarios.run(main, autostart: false, scene) }
 
@@ -88,5 +88,81 @@ test "the report says which run was held up by more failures" with scenarios {
     // Each run meets two here, but the leaning run has done its jobs by the second.
     expect run_command("--seed 473 --crews 4 --jobs 1 --failures 2").stdout
       .contains("Before the jobs were done, the leaning run met 1 failure and the waiting run 2,")
+  })
+}
+
+const monday = """
+  # Monday
+  material shelves 10
+  material brackets 4
+
+  job van bob: shelves +5
+  job cafe ann after van: shelves -12, brackets -4
+  job bank cat after cafe: shelves -4, brackets -1
+  job polish bob after bank: shelves -1
+  job kiosk bob: shelves -3
+  fail cafe shelves prepare cut-off
+  """
+
+fn run_day(text: Str, options: Str = "") -> CommandResult {
+  write_file("day.txt", text)
+  run_command("--day day.txt {options}")
+}
+
+// The lines of the output, without their padding.
+fn rows(result: CommandResult) -> List<Text> {
+  result.stdout.lines().map(line => line.words().list().join(" "))
+}
+
+test "a day meets just its own failures, unless more are asked for" with scenarios {
+  with_tool(() => {
+    result = run_day(monday)
+    expect result.exit_code == 0 and result.stderr == ""
+    expect result.stdout.starts_with("3 crews did 5 jobs on 2 materials, kept by 3 shards")
+    expect rows(result).has("leader failures 1 1")
+    expect result.stdout.contains("shard 0 replica 0 was cut off just after preparing")
+    expect rows(run_day(monday, "--failures 1 --fail-at grant")).has("leader failures 2 2")
+  })
+}
+
+fn refusal(message: Str) -> CommandResult {
+  CommandResult { exit_code: 2, stderr: "lean: {message}\n" }
+}
+
+test "a bad day is refused before anything runs" with scenarios {
+  with_tool(() => {
+    late_van = """
+      material shelves 10
+      # The van comes later in the file.
+
+      job cafe ann after van: shelves -12
+      job van bob: shelves 5
+      """
+    expect run_day(late_van) == refusal("--day: line 4: job van isn't declared on an earlier line")
+
+    twice = "material shelves 10\njob van bob: shelves +5\njob cafe ann: shelves -2, shelves -3\n"
+    expect run_day(twice, "--trace leaning")
+      == refusal("--day: line 3: material shelves is listed twice")
+    expect run_day("material shelves 10\n") == refusal("--day: the file has no jobs")
+  })
+}
+
+test "a day that can't be read is refused" with scenarios {
+  with_tool(() => {
+    write_file("binary.txt", [u8(0xff), 0xfe])
+    for path in ["missing.txt", "binary.txt", "."] {
+      result = run_command("--day {path}")
+      expect result.exit_code == 2 and result.stdout == ""
+      expect result.stderr.starts_with("lean: --day: \"{path}\": ")
+    }
+  })
+}
+
+test "the options for drawn work are refused with a day, even at their defaults" with scenarios {
+  with_tool(() => {
+    for (option, value) in [("--crews", 8), ("--jobs", 50), ("--materials", 4), ("--stock", 100)] {
+      expect run_day(monday, "{option} {value}")
+        == refusal("{option} can't be used with --day (see --help)")
+    }
   })
 }
