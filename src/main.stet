@@ -6,6 +6,7 @@ import system
 import ./audit
 import ./day { Day }
 import ./failures { Trigger }
+import ./labels { Labels }
 import ./leader { Mode }
 import ./network { Conditions, Delay, Percent }
 import ./replica
@@ -86,8 +87,10 @@ fn read_day(path: Path) -> Day {
 }
 
 fn run(setup: Setup, mode: Mode, traced: Mode?) -> Run {
-  simulation.watch(setup, mode, (time, sighting) => {
-    if traced == mode and timeline.line(time, sighting) is some(line) { Console.print(line) }
+  simulation.watch(setup, mode, (time, sighting, history) => {
+    if traced != mode { return }
+    labels = Labels { workload: setup.workload, history }
+    if timeline.line(time, sighting, labels) is some(line) { Console.print(line) }
   }) catch stalled {
     progress = "{stalled.jobs_done} of {setup.workload.job_count()} jobs done"
     fail Problem { exit_code: 3, message: "the {mode.name} run stalled with {progress}" }

@@ -166,3 +166,41 @@ test "the options for drawn work are refused with a day, even at their defaults"
     }
   })
 }
+
+test "a day's trace numbers each job's own tries, and shows its skips" with scenarios {
+  with_tool(() => {
+    printed = run_day(monday, "--trace leaning").stdout
+    for line in [
+      "shard 0 replica 0 prepares cafe.1: shelves -12",
+      "crew ann hears that cafe.1 aborted",
+      "crew ann submits cafe.2, having read shelves = 15, brackets = 4",
+      "crew bob skips polish",
+      "crew bob hears that kiosk.1 committed",
+    ] {
+      expect printed.contains(" ms  {line}\n")
+    }
+
+    expect not printed.contains("polish.") and not printed.contains(" T0.")
+  })
+}
+
+test "only a day's report counts skipped jobs, and every report gives the waits" with scenarios {
+  with_tool(() => {
+    (own, drawn) = (rows(run_day(monday)), rows(run_command("--jobs 1")))
+    expect own.has("jobs skipped 1 1") and not drawn.any(row => row.starts_with("jobs skipped"))
+    expect rows(run_day("material oak 1\njob bar ann: oak -1")).has("jobs skipped 0 0")
+    for label in ["mean wait ", "longest wait "] {
+      expect own.any(row => row.starts_with(label)) and drawn.any(row => row.starts_with(label))
+    }
+  })
+}
+
+test "a day's report names its chains, cascades and counts" with scenarios {
+  with_tool(() => {
+    race = "material oak 9\njob bar ann: oak -2\njob till bob: oak -3\nfail bar oak grant cut-off"
+    printed = rows(run_day(race))
+    for row in ["longest: bar.1 <- till.1", "bar.1 took 1 with it: till.1", "oak 9 -5 4"] {
+      expect printed.has(row)
+    }
+  })
+}

@@ -2,23 +2,24 @@
 import unicode
 import ./dependencies { Cascade }
 import ./history { History, Node, Strike }
+import ./labels { Labels }
 import ./simulation { Run, Setup }
 import ./transactions { TxnId, shard_of }
-import ./workload { material_name }
 
 // A longer list ends with a count of the rest.
 const max_listed = 10
 const bar_width = 40
 
 pub fn write(setup: Setup, leaning: Run, waiting: Run) -> Text {
+  labels = Labels { workload: setup.workload, history: leaning.history }
   sections: List<Text> = [
     heading(setup),
-    comparison(leaning, waiting),
+    comparison(leaning, waiting, is_day: setup.workload.names is not none),
     time_saved(leaning.duration, waiting.duration) + fairness(leaning, waiting),
-    chains(leaning.history),
+    chains(leaning.history, labels),
     strikes(leaning.history.strikes),
-    cascades(dependencies.cascades(leaning.history)),
-    counts(setup, leaning),
+    cascades(dependencies.cascades(leaning.history), labels),
+    counts(setup, leaning, labels),
   ]
   sections.join("\n")
 }
@@ -42,10 +43,14 @@ fn heading(setup: Setup) -> Text {
   "{crews} did {jobs} on {materials}, kept by {shards} of {replicas} (seed {setup.seed}).\n"
 }
 
-fn comparison(leaning: Run, waiting: Run) -> Text {
+fn comparison(leaning: Run, waiting: Run, is_day: Bool) -> Text {
   var rows: List<List<Text>> = [["", "leaning", "waiting"]]
   others = figures(waiting)
   for at, (label, figure) in figures(leaning) { rows.push([label, figure, others[at].1]) }
+  if is_day {
+    rows.push(["jobs skipped", skipped(leaning), skipped(waiting)])
+  }
+
   unicode.format_table(rows, [:left, :right, :right])
 }
 
@@ -72,6 +77,10 @@ fn figures(run: Run) -> List<(Text, Text)> {
     ("  aborted with a leader", found.size.with_commas()),
     ("  aborted in a cascade", found.sum(cascade => cascade.dependents.size).with_commas()),
   ]
+}
+
+fn skipped(run: Run) -> Text {
+  run.history.endings.count(ending => ending.answer is :skipped(_)).with_commas()
 }
 
 // Rounds down to a microsecond. The total may be more than a Duration can hold.
@@ -102,7 +111,7 @@ fn timely_strikes(run: Run) -> Int {
   run.history.strikes.count(strike => strike.time < run.duration)
 }
 
-fn chains(history: History) -> Text {
+fn chains(history: History, labels: Labels) -> Text {
   var lengths = List<Int>(), longest = List<TxnId>()
   for _, attempt in history.attempts {
     chain = dependencies.chain(history, attempt)
@@ -113,7 +122,7 @@ fn chains(history: History) -> Text {
   if longest.size < 2 { return "Dependency chains: none.\n" }
   "Dependency chains (each transaction's place in a line of unanswered ones):\n"
     + histogram(lengths, longest.size)
-    + "  longest: {listed(longest, " <- ")}\n"
+    + "  longest: {listed(longest, " <- ", labels)}\n"
 }
 
 // Counts the lengths, which are from 1 to `longest`, in ranges of equal width.
@@ -139,14 +148,15 @@ fn strikes(happened: [Strike]) -> Text {
   }))
 }
 
-fn cascades(found: [Cascade]) -> Text {
+fn cascades(found: [Cascade], labels: Labels) -> Text {
   spread = found.filter(cascade => not cascade.dependents.is_empty())
   section("Cascaded aborts", spread.sorted_by(cascade => -cascade.dependents.size).map(cascade => {
-    "{cascade.root} took {cascade.dependents.size} with it: {listed(cascade.dependents, ", ")}"
+    fallen = listed(cascade.dependents, ", ", labels)
+    "{labels.txn(cascade.root)} took {cascade.dependents.size} with it: {fallen}"
   }))
 }
 
-fn counts(setup: Setup, run: Run) -> Text {
+fn counts(setup: Setup, run: Run, labels: Labels) -> Text {
   stock = setup.workload.stock
   var changes = List.filled(stock.size, 0)
   for _, attempt in run.history.attempts {
@@ -157,7 +167,7 @@ fn counts(setup: Setup, run: Run) -> Text {
   var rows: List<List<Text>> = [["Counts:", "start", "committed", "final"]]
   for material, start in stock {
     end = run.ledgers[shard_of(material, setup.shards)][0].count(material)
-    rows.push(["  {material_name(material)}", "{start}", signed(changes[material]), "{end}"])
+    rows.push(["  {labels.material(material)}", "{start}", signed(changes[material]), "{end}"])
   }
 
   unicode.format_table(rows, [:left, :right, :right, :right])
@@ -168,7 +178,9 @@ fn section(title: Str, lines: [Text]) -> Text {
   "{title}:\n  {abridged(lines).join("\n  ")}\n"
 }
 
-fn listed(ids: [TxnId], separator: Str) -> Text { abridged(ids.map(id => "{id}")).join(separator) }
+fn listed(ids: [TxnId], separator: Str, labels: Labels) -> Text {
+  abridged(ids.map(id => labels.txn(id))).join(separator)
+}
 
 fn abridged(items: [Text]) -> List<Text> {
   var shown = copy items.first_items(max_listed)

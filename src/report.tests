@@ -37,7 +37,9 @@ test "the largest cascade comes first, and a long one is cut short" {
     Cascade { root: txn(21), dependents: [txn(22)] },
     Cascade { root: txn(23), dependents: List.filled_by(12, crew => txn(crew)) },
   ]
-  expect cascades(found).lines() == [
+  workload = Workload { stock: [], jobs: [] }
+  history = History {}
+  expect cascades(found, Labels { workload, history }).lines() == [
     "Cascaded aborts:",
     "  T23.1 took 12 with it: T0.1, T1.1, T2.1, T3.1, T4.1, T5.1, T6.1, T7.1, T8.1, T9.1, (2 more)",
     "  T21.1 took 1 with it: T22.1",
@@ -93,7 +95,9 @@ test "the counts add up only the committed changes" {
   conditions = Conditions { hop: 1ms, replication: 1ms }
   workload = Workload { stock: [10], jobs: [] }
   setup = Setup { seed: 1, shards: 1, replicas: 1, conditions, workload }
-  expect counts(setup, eventful()).lines()[1].words().list().join(" ") == "shelves 10 -4 6"
+  run = eventful()
+  labels = Labels { workload, history: run.history }
+  expect counts(setup, run, labels).lines()[1].words().list().join(" ") == "shelves 10 -4 6"
 }
 
 // A run of this length, in which leaders failed at these times.

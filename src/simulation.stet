@@ -62,11 +62,11 @@ type World {
 }
 
 pub fn run(setup: Setup, mode: Mode) -> Run {
-  watch(setup, mode, (_, _) => {})
+  watch(setup, mode, (_, _, _) => {})
 }
 
-// Like `run`, and passes on each sighting with its time.
-pub fn watch(setup: Setup, mode: Mode, show: fn(Duration, Sighting)) -> Run {
+// Like `run`, and passes on each sighting with its time, and the history so far.
+pub fn watch(setup: Setup, mode: Mode, show: fn(Duration, Sighting, History)) -> Run {
   var world = World(setup, mode)
   job_count = setup.workload.job_count()
   while world.jobs_done < job_count or not world.is_at_rest() {
@@ -76,7 +76,7 @@ pub fn watch(setup: Setup, mode: Mode, show: fn(Duration, Sighting)) -> Run {
     if world.jobs_done == job_count { world.network.stop_losing() }
 
     world.step()
-    for sighting in world.sightings { show(world.network.now, sighting) }
+    for sighting in world.sightings { show(world.network.now, sighting, world.history) }
     world.sightings.clear()
   }
 

@@ -238,7 +238,7 @@ test "a staged failure comes just after its moment, and lasts 30 ticks" {
   setup = Setup { ..one_job_each(List.filled(3, take_from_both(2))), staged: [staged] }
   leader = Node { shard: 1, peer: 0 }
   var moments = List<Duration>(), recoveries = List<Duration>()
-  result = watch(setup, each(Mode.all), (time, sighting) => {
+  result = watch(setup, each(Mode.all), (time, sighting, _) => {
     is_moment = match sighting {
       :replica(node, :granted(id)) => (node, id, trigger) == (leader, txn(1), :grant)
       :replica(node, :prepared(part)) => (node, part.id, trigger) == (leader, txn(1), :prepare)

@@ -1,17 +1,20 @@
 // Describes a run one event at a time, for --trace.
 import ./crew { Submission }
+import ./labels { Labels }
 import ./protocol { Event }
 import ./report { milliseconds, node_name, signed }
 import ./simulation { Sighting }
 import ./transactions { Changes, Reading }
-import ./workload { material_name }
 
 // Returns none for a sighting that a trace leaves out.
-pub fn line(time: Duration, sighting: Sighting) -> Text? {
+pub fn line(time: Duration, sighting: Sighting, labels: Labels) -> Text? {
   what = match sighting {
-    :replica(node, event) => "{node_name(node)} {action(event)}"
-    :crew(:submitted(submission)) => "crew {submission.id.crew} {submitted(submission)}"
-    :crew(:heard(id, outcome)) => "crew {id.crew} hears that {id} {outcome.name}"
+    :replica(node, event) => "{node_name(node)} {action(event, labels)}"
+    :crew(:submitted(submission)) =>
+      "crew {labels.crew(submission.id.crew)} {submitted(submission, labels)}"
+    :crew(:heard(id, outcome)) =>
+      "crew {labels.crew(id.crew)} hears that {labels.txn(id)} {outcome.name}"
+    :crew(:finished(job, :skipped(_))) => "crew {labels.crew(job.crew)} skips {labels.job(job)}"
     :crew(:began(_, _)) | :crew(:finished(_, _)) => return none
     :strike(node, failure) => "FAILURE: {node_name(node)} {failure}"
     :recovery(node) => "{node_name(node)} is back"
@@ -20,32 +23,34 @@ pub fn line(time: Duration, sighting: Sighting) -> Text? {
   "{milliseconds(time).pad_start(12)}  {what}"
 }
 
-fn action(event: Event) -> Text {
+fn action(event: Event, labels: Labels) -> Text {
   match event {
-    :granted(id) => "grants {id} its lock"
-    :prepared(part) => "prepares {part.id}: {amounts(part.changes)}"
-    :stored(id, _) => "knows that {id} is durable"
-    :voted(id) => "votes yes for {id}"
-    :committed(id) => "commits {id}"
-    :aborted(id, :lock_lost) => "aborts {id}, whose lock was lost"
-    :aborted(id, :leaned_on(writer)) => "aborts {id}, which leaned on {writer}"
-    :aborted(id, :other_shard) => "aborts {id}, as another shard did"
+    :granted(id) => "grants {labels.txn(id)} its lock"
+    :prepared(part) => "prepares {labels.txn(part.id)}: {amounts(part.changes, labels)}"
+    :stored(id, _) => "knows that {labels.txn(id)} is durable"
+    :voted(id) => "votes yes for {labels.txn(id)}"
+    :committed(id) => "commits {labels.txn(id)}"
+    :aborted(id, :lock_lost) => "aborts {labels.txn(id)}, whose lock was lost"
+    :aborted(id, :leaned_on(writer)) =>
+      "aborts {labels.txn(id)}, which leaned on {labels.txn(writer)}"
+    :aborted(id, :other_shard) => "aborts {labels.txn(id)}, as another shard did"
     :elected(term) => "takes over, in term {term}"
   }
 }
 
-fn submitted(submission: Submission) -> Text {
-  readings = submission.grants.flat_map(grant => grant.readings).map(seen).join(", ")
+fn submitted(submission: Submission, labels: Labels) -> Text {
+  readings =
+    submission.grants.flat_map(grant => grant.readings).map(reading => seen(reading, labels))
   shortage = if submission.changes.is_empty() { ", which is too little" } else { "" }
-  "submits {submission.id}, having read {readings}{shortage}"
+  "submits {labels.txn(submission.id)}, having read {readings.join(", ")}{shortage}"
 }
 
-fn seen(reading: Reading) -> Text {
-  count = "{material_name(reading.material)} = {reading.count}"
-  if reading.writer is some(writer) { "{count} (leaning on {writer})" } else { count }
+fn seen(reading: Reading, labels: Labels) -> Text {
+  count = "{labels.material(reading.material)} = {reading.count}"
+  if reading.writer is some(writer) { "{count} (leaning on {labels.txn(writer)})" } else { count }
 }
 
-fn amounts(changes: Changes) -> Text {
+fn amounts(changes: Changes, labels: Labels) -> Text {
   if changes.is_empty() { return "no change" }
-  changes.map((material, amount) => "{material_name(material)} {signed(amount)}").join(", ")
+  changes.map((material, amount) => "{labels.material(material)} {signed(amount)}").join(", ")
 }
