@@ -4,7 +4,7 @@ import ./dependencies { Cascade }
 import ./history { History, Node, Strike }
 import ./labels { Labels }
 import ./simulation { Run, Setup }
-import ./transactions { TxnId, shard_of }
+import ./transactions { TxnId }
 
 // A longer list ends with a count of the rest.
 const max_listed = 10
@@ -166,7 +166,7 @@ fn counts(setup: Setup, run: Run, labels: Labels) -> Text {
 
   var rows: List<List<Text>> = [["Counts:", "start", "committed", "final"]]
   for material, start in stock {
-    end = run.ledgers[shard_of(material, setup.shards)][0].count(material)
+    end = run.final_count(material)
     rows.push(["  {labels.material(material)}", "{start}", signed(changes[material]), "{end}"])
   }
 

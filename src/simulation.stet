@@ -29,6 +29,10 @@ pub data Run {
   ledgers: List<List<Ledger>>,  // by shard, and then by replica
 }
 
+pub fn Run.final_count(self, material: Material) -> Int {
+  @ledgers[shard_of(material, @ledgers.size)][0].count(material)
+}
+
 // No job was finished for so long that the run was given up.
 pub data Stalled { jobs_done: Size }
 
