@@ -1,0 +1,125 @@
+// These tests take generated days from their text to their answers, while leaders fail.
+import random
+import ./audit
+import ./day
+import ./failures
+import ./leader { Mode }
+import ./network { Conditions }
+import ./simulation { Setup }
+
+// Job n is "jn", and material n is "mn".
+data PlainJob { crew: Int, after: List<Int>, changes: List<(Int, Int)> }
+data PlainDay { stock: List<Int>, jobs: List<PlainJob> }
+
+fn some_of(count: Int, at_most: Int, edit rng: random.Rng) -> List<Int> {
+  var numbers = List.filled_by(count, number => Int(number))
+  rng.shuffle(edit numbers)
+  numbers.first_items(at_most)
+}
+
+// In an orderly day, a job follows every earlier one that shares a material with it, by `after` or
+// by having the same crew. So its answer can't depend on any timing.
+fn random_day(is_orderly: Bool, edit rng: random.Rng) -> PlainDay {
+  stock = List.filled_by(rng.between(1, 6), _ => rng.below(12))
+  var jobs = List<PlainJob>()
+  for number in 0..rng.between(1, 12) {
+    crew = rng.below(4)
+    materials = some_of(stock.size, rng.between(1, 4), edit rng)
+    var after = some_of(number, rng.below(3), edit rng)
+    for at, earlier in jobs {
+      is_rival = earlier.crew != crew and earlier.changes.any(change => materials.has(change.0))
+      if is_orderly and is_rival { after.push_unique(at) }
+    }
+
+    changes = materials.map(material => (material, rng.between(1, 5) * (rng.below(2) * 2 - 1)))
+    jobs.push(PlainJob { crew, after, changes })
+  }
+
+  PlainDay { stock, jobs }
+}
+
+fn PlainDay.file(self, edit rng: random.Rng) -> Text {
+  var text = ""
+  for material, count in @stock { text.add("material m{material} {count}\n") }
+  for number, job in @jobs {
+    earlier = job.after.map(at => "j{at}").join(", ")
+    after = if job.after.is_empty() { "" } else { " after {earlier}" }
+    changes = job.changes.map(((material, by)) => "m{material} {if by > 0 { "+" } else { "" }}{by}")
+    text.add("job j{number} c{job.crew}{after}: {changes.join(", ")}\n")
+    for (material, _) in job.changes {
+      moment = ["grant", "prepare", "vote", "commit"][rng.below(4)]
+      kind = ["crash", "cut-off"][rng.below(2)]
+      if rng.chance(0.3) { text.add("fail j{number} m{material} {moment} {kind}\n") }
+    }
+  }
+
+  text
+}
+
+fn PlainDay.simulated_answers(self, edit rng: random.Rng) -> List<Text> {
+  today = day.parse(@file(edit rng))
+  setup = Setup {
+    seed: rng.below(1000),
+    shards: rng.between(1, 4),
+    replicas: rng.between(1, 5),
+    conditions: Conditions {
+      hop: rng.between(100, 5000) * 1us,
+      replication: rng.between(1, 10) * 1ms,
+      loss: rng.below(3) * 10,
+      repeats: rng.below(3) * 20,
+    },
+    workload: today.workload,
+    failures: failures.plan(rng.below(3), @jobs.size, none, rng.next()),
+    staged: today.staged,
+  }
+
+  run = simulation.run(setup, Mode.all[rng.below(2)])
+  audit.check(setup.workload, run)
+  write(setup.workload, run).lines().map(line => "{line}")
+}
+
+// Does the jobs one at a time, in file order.
+fn PlainDay.model_answers(self) -> List<Text> {
+  var counts = @stock, lines = List<Text>()
+  for number, job in @jobs {
+    short = job.changes.filter(((material, by)) => counts[material] + by < 0)
+    if job.after.first_where(at => lines[at] != "j{at}: done") is some(cause) {
+      lines.push("j{number}: skipped (after j{cause})")
+    } else if not short.is_empty() {
+      listed = short.map(((material, by)) => "m{material} {counts[material]} of {-by}")
+      lines.push("j{number}: out of stock ({listed.join(", ")})")
+    } else {
+      for (material, by) in job.changes { counts[material] += by }
+      lines.push("j{number}: done")
+    }
+  }
+
+  for material, count in counts { lines.push("m{material} = {count}") }
+  lines
+}
+
+test "an orderly day is answered as if its jobs were done one at a time" (seed: Int) {
+  set_time_limit(120s)
+  var rng = random.new(seed)
+  plain = random_day(is_orderly: true, edit rng)
+  expect plain.simulated_answers(edit rng) == plain.model_answers()
+}
+
+test "when crews race, the skips and the final counts still follow from the answers" (seed: Int) {
+  set_time_limit(120s)
+  var rng = random.new(seed)
+  plain = random_day(is_orderly: false, edit rng)
+  lines = plain.simulated_answers(edit rng)
+  var counts = plain.stock
+  for number, job in plain.jobs {
+    if job.after.first_where(at => lines[at] != "j{at}: done") is some(cause) {
+      expect lines[number] == "j{number}: skipped (after j{cause})"
+    } else if lines[number] == "j{number}: done" {
+      for (material, by) in job.changes { counts[material] += by }
+    } else {
+      expect lines[number].starts_with("j{number}: out of stock (m")
+    }
+  }
+
+  expect lines[plain.jobs.size..] == List.filled_by(counts.size, at => "m{at} = {counts[at]}")
+}
