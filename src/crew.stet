@@ -44,10 +44,30 @@ pub type Crew {
       and shards_of(@jobs[@jobs_done].changes, @shard_count).get(at) == grant.shard
   }
 
+  // It's at work on a job only if it has been told that all that the job is after were done.
+  claim if @tries > 0 { are_done(@jobs[@jobs_done].after, @word) }
+  claim @answered == 0
+    or (@tries == 0
+      and @jobs.get(@jobs_done) is some(job)
+      and @answered <= job.after.size
+      and every at in 0..@answered { @word.has(job.after[at]) })
+
+spec fn are_done(jobs: [JobId], word: Map<JobId, Answer>) -> Bool {
+  every job in jobs { word.get(job) == :done }
+}
+
+// Whether `cause` is the first of these jobs that wasn't done.
+spec fn is_first_undone(cause: JobId, jobs: [JobId], word: Map<JobId, Answer>) -> Bool {
+  word.get(cause) is some(answer) and answer != :done and any at, job in jobs {
+    job == cause and every before in 0..at { word.get(jobs[before]) == :done }
+  }
+}
+
 // What a crew may send.
 spec fn Crew.may_send(self, message: Message) -> Bool {
   :to_shard(shard, request) = message else return false
   if request is :release(id) { return id != @id() }
+  if @tries == 0 { return false }
   job = @jobs.get(@jobs_done)?.changes else return false
   match request {
     :lock(lock) => lock.id == @id() and every material: Material {
@@ -100,6 +120,7 @@ spec fn Crew.is_short(self, job: Changes) -> Bool {
 
 pub fn Crew.new(number: Size, shard_count: Size, take jobs: List<Job>) -> Crew {
   require shard_count > 0 and jobs.all(job => not job.changes.is_empty())
+  claim result.word.is_empty() and result.jobs_done == 0 and result.tries == 0
 
   Crew { number, shard_count, jobs }
 }
@@ -108,6 +129,10 @@ pub fn Crew.is_working(self) -> Bool { @tries > 0 }
 
 // Hears the final answer of a job that one of its own is after.
 pub fn Crew.take_word(edit self, job: JobId, answer: Answer) {
+  claim identical(self, Crew { ..old self, word: @word })
+  claim @word.get(job) == ((old @word).get(job) else answer)
+  claim every other: JobId { other == job or @word.get(other) == (old @word).get(other) }
+
   _ = @word.get_or_insert(job, answer)
 }
 
@@ -115,6 +140,29 @@ pub fn Crew.take_word(edit self, job: JobId, answer: Answer) {
 pub fn Crew.take_up_job(edit self) -> Output? {
   claim if result is some(output) {
     every sent in output.messages { @may_send(sent) }
+  }
+
+  claim identical(@jobs, old @jobs) and identical(@word, old @word) and @number == old @number
+
+  // A job is held just until there's word of all that it's after.
+  claim (result is not none)
+    == (old @tries == 0
+      and @jobs.get(old @jobs_done) is some(job)
+      and every earlier in job.after { @word.has(earlier) })
+
+  // It's then started if they were all done, and is otherwise skipped, with nothing sent.
+  claim match result {
+    none => @jobs_done == old @jobs_done and @tries == old @tries
+    some(output) => if are_done(@jobs[old @jobs_done].after, @word) {
+      @jobs_done == old @jobs_done and @tries == 1 and output.events is [:began(_, _)]
+    } else {
+      @jobs_done == old @jobs_done + 1
+        and @tries == 0
+        and output.messages.is_empty()
+        and output.events is [:finished(job, :skipped(cause))]
+        and job == (old self).job_id()
+        and is_first_undone(cause, @jobs[job.at].after, @word)
+    }
   }
 
   if @is_working() or @jobs_done >= @jobs.size { return none }
@@ -134,6 +182,7 @@ pub fn Crew.take_up_job(edit self) -> Output? {
 pub fn Crew.tick(edit self) -> Output {
   claim every sent in result.messages { @may_send(sent) }
   claim identical(self, Crew { ..old self, has_sent_this_tick: @has_sent_this_tick })
+  claim result.events.is_empty()
 
   if replace(edit @has_sent_this_tick, false) { return Output {} }
   Output { messages: @requests() }
@@ -143,13 +192,22 @@ pub fn Crew.receive(edit self, message: ToCrew) -> Output {
   claim every sent in result.messages { @may_send(sent) }
 
   // A job is done when its transaction commits, and is tried again only when that aborts.
-  claim identical(@jobs, old @jobs) and @number == old @number
+  claim identical(@jobs, old @jobs) and identical(@word, old @word) and @number == old @number
   claim if message is :decided(id, outcome) and id == (old self).id() and (old self).is_working() {
     @serial == old @serial + 1
       and @jobs_done == old @jobs_done + (if outcome == :committed { 1 } else { 0 })
       and @tries == if outcome == :committed { 0 } else { old @tries + 1 }
   } else {
     @serial == old @serial and @jobs_done == old @jobs_done and @tries == old @tries
+  }
+
+  // It gives a job one final answer as it moves on, which is "done" unless a count was too low.
+  claim if @jobs_done == old @jobs_done {
+    every event in result.events { event is not :finished(_, _) }
+  } else {
+    result.events is [:heard(_, _), :finished(job, answer)]
+      and job == (old self).job_id()
+      and answer == if (old self).is_short(@jobs[job.at].changes) { :out_of_stock } else { :done }
   }
 
   // It keeps each grant as it came, until that transaction is over.
@@ -168,6 +226,10 @@ fn Crew.id(self) -> TxnId { TxnId { crew: @number, serial: @serial } }
 fn Crew.job_id(self) -> JobId { JobId { crew: @number, at: @jobs_done } }
 
 fn Crew.begin_try(edit self) -> Output {
+  proved require @answered == 0
+    and @jobs.get(@jobs_done) is some(job)
+    and are_done(job.after, @word)
+
   @tries += 1
   @has_sent_this_tick = true
   Output { messages: @requests(), events: [:began(@id(), Try { job: @job_id(), number: @tries })] }
@@ -210,6 +272,8 @@ fn Crew.take_outcome(edit self, id: TxnId, outcome: Outcome) -> Output {
 }
 
 fn Crew.finish_job(edit self, answer: Answer) -> Output {
+  proved require @answered == 0 and @grants.is_empty()
+
   job = @job_id()
   @jobs_done += 1
   @tries = 0
@@ -220,6 +284,8 @@ fn Crew.route(self) -> List<Shard> { shards_of(@jobs[@jobs_done].changes, @shard
 
 // A job's shards. Every crew locks in ascending order, so they can't deadlock.
 fn shards_of(job: Changes, shard_count: Size) -> List<Shard> {
+  claim every material, _ in job { result.has(material % shard_count) }
+
   Set.of(job.keys().map(material => shard_of(material, shard_count))).keys().sorted()
 }
 
@@ -235,6 +301,10 @@ fn Crew.requests(self) -> List<Message> {
   if @route().get(@grants.size) is some(shard) {
     materials = @jobs[@jobs_done].changes.keys().filter(material => @is_on(material, shard))
     return [:to_shard(shard, :lock(Lock { id: @id(), materials }))]
+  }
+
+  prove @has_all_grants(@jobs[@jobs_done].changes) by {
+    prove every at, shard in @route() { @grants[at].shard == shard }
   }
 
   @grants.map(grant => Message.to_shard(grant.shard, :prepare(Frozen.of(@part(grant)), grant.term)))
