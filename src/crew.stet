@@ -303,9 +303,7 @@ fn Crew.requests(self) -> List<Message> {
     return [:to_shard(shard, :lock(Lock { id: @id(), materials }))]
   }
 
-  prove @has_all_grants(@jobs[@jobs_done].changes) by {
-    prove every at, shard in @route() { @grants[at].shard == shard }
-  }
+  prove @has_all_grants(@jobs[@jobs_done].changes)
 
   @grants.map(grant => Message.to_shard(grant.shard, :prepare(Frozen.of(@part(grant)), grant.term)))
 }
