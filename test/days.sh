@@ -1,0 +1,48 @@
+#!/bin/sh
+# Runs the built program, $PROGRAM, on days that are large in each way that a file can be.
+set -eu
+
+# Reads a day, and checks that its answers have this line.
+expect() {
+  cat > day.txt
+  timeout 60 "$PROGRAM" --day day.txt --answers leaning > out
+  grep -qxF "$1" out || { echo "no line '$1'"; exit 1; }
+}
+
+# Each job has a crew of its own, and is after the one before. The first starts with this much oak.
+line_of_crews() {
+  awk -v oak="$1" 'BEGIN {
+    print "material oak " oak "\nmaterial pine 0\njob j0 c0: oak -1"
+    for (n = 1; n <= 50000; n++) print "job j" n " c" n " after j" n - 1 ": pine +1000000000"
+  }'
+}
+
+line_of_crews 1 | expect 'pine = 50000000000000'
+line_of_crews 0 | expect 'j50000: skipped (after j49999)'
+
+# One job is after all the others.
+awk 'BEGIN {
+  print "material oak 50000"
+  for (n = 0; n < 50000; n++) print "job j" n " c" n % 8 ": oak -1"
+  printf "job last boss after j0"
+  for (n = 1; n < 50000; n++) printf ", j%d", n
+  print ": oak -1"
+}' | expect 'last: out of stock (oak 0 of 1)'
+
+# One job changes every material.
+awk 'BEGIN {
+  for (n = 0; n < 10000; n++) print "material m" n " " n
+  printf "job all ann: m0 +1"
+  for (n = 1; n < 10000; n++) printf ", m%d -1", n
+  print ""
+}' | expect 'm9999 = 9998'
+
+# Every job brings a leader down.
+awk 'BEGIN {
+  split("grant prepare vote commit", moments)
+  print "material oak 2000\nmaterial pine 0"
+  for (n = 0; n < 2000; n++) {
+    print "job j" n " c" n % 8 ": oak -1, pine +1"
+    print "fail j" n " oak " moments[n % 4 + 1] (n % 3 ? " crash" : " cut-off")
+  }
+}' | expect 'pine = 2000'
