@@ -54,3 +54,4 @@
   colon don't matter. A `#` later in a line starts no comment. A starting count has no sign.
 - Names are case-sensitive. A material, a job and a crew may share one, and no word is reserved.
 - With `--trace` and `--answers`, the trace comes first. They may name different runs.
+- With `--day`, the message for a failed audit still gives transactions, crews and materials by number.

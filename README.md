@@ -6,8 +6,8 @@ replicated. That transaction *leans* on the first: its reply waits until the fir
 and it's undone if the first aborts.
 
 The command runs the same jobs twice on a simulated network, once leaning and once waiting, and
-fails leaders at awkward moments. It audits both runs, and reports the time saved, the dependency
-chains and the cascaded aborts.
+fails leaders at awkward moments. It audits both runs, and reports the time saved, the jobs' waits,
+the dependency chains and the cascaded aborts. The jobs are drawn from a seed, or read from a file.
 
 ## Running it
 `stet build` writes the program to tmp/main.
@@ -16,15 +16,53 @@ chains and the cascaded aborts.
     tmp/main --failures 0 --replication 40ms    # the time saved, with no luck of failures in it
     tmp/main --failures 20 --fail-at vote --loss 10 --repeats 10 --seed 7
     tmp/main --crews 3 --jobs 2 --materials 2 --shards 2 --failures 1 --fail-at prepare --trace leaning
+    tmp/main --day monday.txt --answers leaning
     tmp/main --help
 
-`T3.8` is crew 3's eighth transaction, and `A <- B` means that B leans on A. Times are simulated, and
-the same options always give the same report. The exit code is 1 if the audit finds a broken rule,
-2 for a wrong option, 3 if a run stalls, as it may when most messages are lost, and 101 if the output
+`T3.8` is crew 3's eighth transaction, and `A <- B` means that B leans on A. A job's wait runs from
+its start until its crew hears its final answer, retries included. Times are simulated, and the same
+options always give the same report. The exit code is 1 if the audit finds a broken rule, 2 for a
+wrong option or day, 3 if a run stalls, as it may when most messages are lost, and 101 if the output
 can't be written or a check inside a node fails.
 
-A run keeps its whole history in memory. 800,000 jobs take under a minute and 2.3 GB. Time also grows
+A run keeps its whole history in memory. 800,000 jobs take under a minute and 2.6 GB. Time also grows
 with the square of how many transactions wait in one line: 4,000 take about 5 seconds.
+
+## A firm's own day
+`--day FILE` takes the place of `--crews`, `--jobs`, `--materials` and `--stock`:
+
+    # Monday
+    material shelves 10
+    material brackets 4
+
+    job van bob: shelves +5
+    job cafe ann after van: shelves -12, brackets -4
+    job bank cat after cafe: shelves -4, brackets -1
+    job polish bob after van, bank: shelves -1
+    fail cafe shelves prepare cut-off
+
+- A name is a word without commas or colons. A material or a job is declared once, before it's used.
+  A bad file is refused before anything runs, with the number of its first bad line.
+- `material NAME COUNT` gives a starting count, from 0 to 1000000000. Materials are dealt among the
+  shards in file order.
+- `job NAME CREW: CHANGES` makes all its changes or none. Each amount has a sign, and a size from 1 to
+  1000000000. Crews work at once, each through its jobs in file order.
+- `after A, B` holds a job, and so its crew, until those jobs have their final answers. It then starts
+  if they were all done, and is otherwise skipped. A skipped job has no wait.
+- `fail JOB MATERIAL MOMENT KIND` fails the leader of that material's shard for 30 ticks, just after it
+  first does `grant`, `prepare`, `vote` or `commit` for any try of that job. KIND is `crash` or
+  `cut-off`. A line strikes at most once a run, and never a leader that's still failed. No other
+  failures are drawn unless you give `--failures`.
+
+The report and the trace use the file's names, and `cafe.2` is that job's second try.
+`--answers leaning` or `--answers waiting` still audits both runs, but prints just this for that one:
+
+    van: done
+    cafe: done
+    bank: out of stock (shelves 3 of 4, brackets 0 of 1)
+    polish: skipped (after bank)
+    shelves = 3
+    brackets = 0
 
 ## How it works
 1. A crew locks and reads its counts, one shard at a time. Each count comes with the undecided
@@ -76,8 +114,14 @@ changed a material that it read, whether or not anyone named that one.
 - A part carries every reading that its shard granted, and so every writer, and names all the job's
   shards. It makes that shard's changes, unless one of the job's counts is too low, and then none.
 - No part takes more than the count that it read.
-- It moves to the next job just when it hears that this one committed, and tries again just when it
-  hears that it aborted.
+- Once it has started a job, it moves on just when it hears that this committed, and tries again just
+  when it hears that it aborted.
+- It asks for no lock and sends no part for a job until it's been told that all that the job is after
+  were done.
+- It skips a job just when it has word of all of those, and one wasn't done. It names the first such.
+- It gives a job one final answer, as it moves on. Unless that's a skip, it's "out of stock" if a count
+  that it read was too low, and otherwise "done".
+- That the word it's given is true, and reaches it, is only audited and tested.
 
 **A replica's log:**
 - Its term never goes back, and it doesn't change its vote within one.
@@ -85,7 +129,7 @@ changed a material that it read, whether or not anyone named that one.
   That the tally is true is only audited and tested.
 - A leader isn't told that a record is durable until the log says that it is.
 
-**The command** prints a report only of runs that have passed the audit.
+**The command** prints a report or answers only of runs that have passed the audit.
 
 The proofs stop at each node's edge. They don't say that anything gets sent or finished, or that a
 call can't panic, as it would if a count overflowed.
@@ -104,8 +148,12 @@ At the end of every run, src/audit.stet checks these across all the nodes:
 - Every abort read from an aborted transaction, or had a part that never became durable on a shard
   whose leader was replaced.
 - Running the committed transactions one at a time gives the same readings, the same "out of stock"
-  answers and the same final counts on every replica. Every job was done once, and every replica
-  committed just the transactions that were answered "committed".
+  answers and the same final counts on every replica. Every job that wasn't skipped committed once,
+  and every replica committed just the transactions that were answered "committed".
+- Every job got one final answer. It was "done" just if the job's changes were committed, and unless
+  it was a skip, it came after that commit was reported.
+- No try of a job began before all that it's after were answered "done". A skip came after all their
+  answers, and named the first that wasn't "done".
 
 A part counts as durable there once a replica says so, and the simulator finds it in the logs of
 most of that shard's replicas.
@@ -115,4 +163,5 @@ most of that shard's replicas.
   late and repeated messages.
 - That a shard's replicas agree on one log, and that a leader's records add up to its own ledger.
 - That a replica passes on its leader's messages, and that locks are granted in turn.
-- The simulator's failures, the audit itself and the report's figures.
+- The simulator's failures, staged or drawn, the audit itself and the report's figures.
+- Reading a day, and listing its answers. Generated days are compared with a plain model.
