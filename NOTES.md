@@ -1,8 +1,13 @@
 # Notes
 
 ## Open questions about the spec
-- **Is a `fail` line used up if its moment comes while that leader is still failed?** Here it isn't.
-  It strikes the next time that a working leader of that shard does the same for that job, if one does.
+- **Should a job be given up if its changes have already gone to the shards when its time is up?**
+  The ticket says so, but here it isn't, since rules 4, 5 and 7 outrank that. The shards commit
+  without the crew, and may have done so already, so a job that was "given up" could still change the
+  counts. The crew waits for that one try's outcome. The job is then "done", though late, or is given
+  up at once if the try aborted. **So a wait can outlast its deadline, and "done" doesn't show that a
+  deadline was met.** A strict limit needs another way to commit, in which the shards wait for the
+  crew's word. That would slow all that leans on such a job, and undo it when the job is given up.
 
 ## Rules that must always hold
 1. No transaction is reported committed before everything it read from has committed.
@@ -14,7 +19,10 @@
 7. Every job gets exactly one final answer, as long as the network delivers enough to make progress.
    The final counts are the starting counts plus exactly the jobs answered "done".
 8. No job starts before all that it's after are reported done, and none is skipped unless one of
-   those ended out of stock or skipped, whichever leaders fail.
+   those ended out of stock, given up or skipped, whichever leaders fail.
+9. No job is given up before its deadline, or if it has none.
+10. No try of a job begins after its deadline.
+11. A job that's given up leaves no lock behind to stop other jobs from finishing.
 
 ## Other rules that a user would notice
 - Only leaders fail. Crews never do, and a replica's disk is never lost.
@@ -33,6 +41,8 @@
   comes doesn't happen. The two runs follow one plan, but it may hit different shards, and the report
   says if they met different numbers of failures before their jobs were done. Its table counts later
   ones too.
+- A `fail` line isn't used up if its moment comes while that leader is still failed. It strikes the
+  next time that a working leader of that shard does the same for that job, if one does.
 - If one step of a leader sets off several failures, only one strikes, and the rest go on waiting. A
   `fail` line goes before a drawn failure, an earlier moment before a later one, and then file order.
 - `--fail-at abort` and `--fail-at election` need an earlier failure, so every other failure is then
@@ -45,11 +55,17 @@
 - Lost messages can also unseat a leader. That isn't listed as a failure, but the transactions that
   it loses count as "aborted with a leader".
 - `--loss` ends with the last job, so that the replicas can catch up before they're audited.
-- A run stalls if 10,000 ticks pass in which no job is finished and no leader is failed.
+- A run stalls if 10,000 ticks pass in which no job is finished and no leader is failed, even if a
+  deadline is still to come.
 - `--hop` and `--replication` are from 1us to 1m, so that the simulated clock doesn't run out.
 - A job that's going to be skipped still holds its crew until all that it's after have their answers.
 - The time for which a job is held isn't part of its wait.
-- The row `jobs skipped` is there only with `--day`. The report's heading counts skipped jobs too.
+- The row `jobs skipped` is there only with `--day`. The report's heading counts every job, even one
+  that's skipped or given up.
+- A deadline passes after all else that happens in the same microsecond.
+- A try that found too little stock changes nothing, so its job is given up on time even if that try
+  has gone to the shards. If it's aborted afterward, that doesn't count as "aborted with a leader".
+- A try that's given up before it has all its locks isn't counted among the report's transactions.
 - A day's file is UTF-8. Its lines may be indented, comments too, and spaces around a comma or a
   colon don't matter. A `#` later in a line starts no comment. A starting count has no sign.
 - Names are case-sensitive. A material, a job and a crew may share one, and no word is reserved.
