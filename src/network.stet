@@ -28,11 +28,12 @@ pub type Network<T> {
   rng: random.Rng,
   pub readonly now: Duration = 0s,
   queue: Heap<Due<T>>,
+  last: Heap<Due<T>>,  // timers that let all else at their time go first
   scheduled: Size = 0,
 }
 
 pub fn Network.new<T: Owned>(conditions: Conditions, take rng: random.Rng) -> Network<T> {
-  Network { conditions, rng, queue: Heap() }
+  Network { conditions, rng, queue: Heap(), last: Heap() }
 }
 
 pub fn Network.send<T: Copy + Owned>(edit self, link: Link, take item: T) {
@@ -62,11 +63,25 @@ pub fn Network.schedule<T: Owned>(edit self, delay: Duration, take item: T) {
   @scheduled += 1
 }
 
+// Sets a timer that waits for all else that's due at the same time, even if that's set later.
+pub fn Network.schedule_last<T: Owned>(edit self, delay: Duration, take item: T) {
+  @last.push(Due { time: @now + delay, order: @scheduled, item }, is_before)
+  @scheduled += 1
+}
+
 // Moves the clock on to the next thing that's due, and returns it.
 pub fn Network.next<T: Owned>(edit self) -> T? {
-  due = try @queue.pop(is_before)
+  edit source = if @is_last_next() { @last } else { @queue }
+  due = try source.pop(is_before)
   @now = due.time
   due.item
+}
+
+// Whether nothing else is due by the time of the first timer that goes last.
+fn Network.is_last_next(self) -> Bool {
+  timer = @last.peek() else return false
+  other = @queue.peek() else return true
+  timer.time < other.time
 }
 
 // A random time from zero to `limit`.

@@ -29,3 +29,18 @@ test "a tick outlasts any round trip" (hop: Delay, replication: Delay) {
   tick = Conditions { hop, replication }.tick()
   expect tick >= replication * 2 and tick >= (hop / 2 + hop) * 2
 }
+
+test "a timer that goes last waits for all else at its time, but for nothing later" {
+  var network = Network<Int>.new(clear, random.new(1))
+  network.schedule_last(5ms, 3)
+  network.schedule_last(5ms, 5)
+  network.schedule_last(6ms, 7)
+  network.schedule(5001us, 6)
+  network.schedule(5ms, 1)
+  for number in 1..=7 {
+    expect network.next() == number
+    if number is 1 | 3 { network.schedule(0s, number + 1) }
+  }
+
+  expect network.now == 6ms and network.next() is none
+}
