@@ -24,6 +24,7 @@ pub fn write(workload: Workload, run: Run) -> Text {
       changes = workload.jobs[job.crew][job.at].changes
       "{name}: out of stock ({shortages(changes, committed[job], labels)})"
     }
+    :given_up => "{name}: given up"
     :skipped(cause) => "{name}: skipped (after {labels.job(cause)})"
   })
 

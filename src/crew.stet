@@ -1,6 +1,7 @@
 // The rules that a crew follows. It does its jobs one at a time, each as a transaction, and starts
 // a job again as a new transaction if that's aborted. A job that's after others waits for word of
-// them, and is skipped unless they were all done.
+// them, and is skipped unless they were all done. A job whose time is up is given up, as soon as
+// it's sure to change nothing.
 import ./jobs { Answer, Job, JobId }
 import ./locks { Lock }
 import ./protocol { Grant, Message, ToCrew }
@@ -31,6 +32,7 @@ pub type Crew {
   word: Map<JobId, Answer> = Map(),  // the final answers that it has been told
   answered: Size = 0,  // It has word of at least this many at the front of the next job's `after`.
   tries: Size = 0,  // of the next job, so it's 0 until that starts
+  is_overdue: Bool = false,  // The job's time is up, but its changes may yet commit.
   serial: Size = 1,
   grants: List<Grant> = [],  // from the first shards of the route
   newest_terms: Map<Shard, Term> = Map(),
@@ -43,6 +45,8 @@ pub type Crew {
     @jobs_done < @jobs.size
       and shards_of(@jobs[@jobs_done].changes, @shard_count).get(at) == grant.shard
   }
+
+  claim if @is_overdue { @tries > 0 and @jobs[@jobs_done].deadline is not none }
 
   // It's at work on a job only if it has been told that all that the job is after were done.
   claim if @tries > 0 { are_done(@jobs[@jobs_done].after, @word) }
@@ -127,6 +131,8 @@ pub fn Crew.new(number: Size, shard_count: Size, take jobs: List<Job>) -> Crew {
 
 pub fn Crew.is_working(self) -> Bool { @tries > 0 }
 
+pub fn Crew.deadline_of(self, job: JobId) -> Duration? { @jobs[job.at].deadline }
+
 // Hears the final answer of a job that one of its own is after.
 pub fn Crew.take_word(edit self, job: JobId, answer: Answer) {
   claim identical(self, Crew { ..old self, word: @word })
@@ -188,26 +194,42 @@ pub fn Crew.tick(edit self) -> Output {
   Output { messages: @requests() }
 }
 
+// Hears that this job's time is up. Changes that have gone to the shards can't be called back,
+// since those commit without the crew. So the job's answer then has to wait for their outcome.
+pub fn Crew.pass_deadline(edit self, job: JobId) -> Output {
+  claim every sent in result.messages { @may_send(sent) }
+
+  if not @is_working() or job != @job_id() or @deadline_of(job) is none { return Output {} }
+  if not @has_sent_changes() { return @give_up() }
+  @is_overdue = true
+  Output {}
+}
+
 pub fn Crew.receive(edit self, message: ToCrew) -> Output {
   claim every sent in result.messages { @may_send(sent) }
 
-  // A job is done when its transaction commits, and is tried again only when that aborts.
+  // A job is over when its transaction commits. If that aborts, it's tried again unless overdue.
   claim identical(@jobs, old @jobs) and identical(@word, old @word) and @number == old @number
   claim if message is :decided(id, outcome) and id == (old self).id() and (old self).is_working() {
+    is_over = outcome == :committed or old @is_overdue
     @serial == old @serial + 1
-      and @jobs_done == old @jobs_done + (if outcome == :committed { 1 } else { 0 })
-      and @tries == if outcome == :committed { 0 } else { old @tries + 1 }
+      and @jobs_done == old @jobs_done + (if is_over { 1 } else { 0 })
+      and @tries == if is_over { 0 } else { old @tries + 1 }
   } else {
     @serial == old @serial and @jobs_done == old @jobs_done and @tries == old @tries
   }
 
-  // It gives a job one final answer as it moves on, which is "done" unless a count was too low.
+  // It gives a job one final answer as it moves on. After a commit that's "done", however late,
+  // unless a count was too low.
   claim if @jobs_done == old @jobs_done {
     every event in result.events { event is not :finished(_, _) }
   } else {
     result.events is [:heard(_, _), :finished(job, answer)]
       and job == (old self).job_id()
-      and answer == if (old self).is_short(@jobs[job.at].changes) { :out_of_stock } else { :done }
+      and answer == match message {
+        :decided(_, :aborted) => :given_up
+        else => if (old self).is_short(@jobs[job.at].changes) { :out_of_stock } else { :done }
+      }
   }
 
   // It keeps each grant as it came, until that transaction is over.
@@ -260,15 +282,34 @@ fn Crew.take_grant(edit self, grant: Grant) -> Output {
 fn Crew.take_outcome(edit self, id: TxnId, outcome: Outcome) -> Output {
   if id != @id() or not @is_working() { return Output {} }
   answer: Answer = if @has_stock_for(@jobs[@jobs_done].changes) { :done } else { :out_of_stock }
-  @serial += 1
-  @grants.clear()
   var output = match outcome {
-    :committed => @finish_job(answer)
-    :aborted => @begin_try()
+    :committed => {
+      @end_try()
+      @finish_job(answer)
+    }
+    :aborted if @is_overdue => @give_up()
+    :aborted => {
+      @end_try()
+      @begin_try()
+    }
   }
 
   output.events.insert(0, :heard(id, outcome))
   output
+}
+
+fn Crew.end_try(edit self) {
+  @serial += 1
+  @grants.clear()
+}
+
+// Lets go of each lock that it has, and of the one that it has asked for. A release may be lost,
+// but a leader repeats its grant until it gets one.
+fn Crew.give_up(edit self) -> Output {
+  asked = @route().first_items(@grants.size + 1)
+  messages = asked.map(shard => Message.to_shard(shard, :release(@id())))
+  @end_try()
+  Output { ..@finish_job(:given_up), messages }
 }
 
 fn Crew.finish_job(edit self, answer: Answer) -> Output {
@@ -277,6 +318,7 @@ fn Crew.finish_job(edit self, answer: Answer) -> Output {
   job = @job_id()
   @jobs_done += 1
   @tries = 0
+  @is_overdue = false
   Output { events: [:finished(job, answer)] }
 }
 
@@ -312,6 +354,10 @@ fn Crew.requests(self) -> List<Message> {
 fn Crew.changes(self) -> Changes {
   job = @jobs[@jobs_done].changes
   if @has_stock_for(job) { job } else { Map() }
+}
+
+fn Crew.has_sent_changes(self) -> Bool {
+  @grants.size == @route().size and @has_stock_for(@jobs[@jobs_done].changes)
 }
 
 fn Crew.has_stock_for(self, job: Changes) -> Bool {

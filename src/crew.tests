@@ -143,3 +143,68 @@ test "a job that's sure to be skipped still holds its crew" {
   crew.take_word(first_job(5), :out_of_stock)
   expect crew.take_up_job() is none
 }
+
+// The fitter at work, if its job has a deadline and is followed by another.
+fn hurried_fitter() -> Crew {
+  job = Job { changes: Map.of_pairs([(3, -4), (0, 2)]), deadline: 50ms }
+  var crew = Crew(1, 2, [job, job])
+  _ = crew.take_up_job()
+  crew
+}
+
+fn release(shard: Shard) -> Message { :to_shard(shard, :release(txn(1))) }
+
+const gave_up: Event = :finished(first_job(1), :given_up)
+
+test "at its deadline a job lets go of the locks that it has or has asked for" {
+  var crew = hurried_fitter()
+  has_first_lock = each(false, true)
+  if has_first_lock { _ = crew.receive(granted(0, none_left)) }
+  messages: List<Message> = if has_first_lock { [release(0), release(1)] } else { [release(0)] }
+  expect crew.pass_deadline(first_job(1)) == Output { messages, events: [gave_up] }
+  expect crew.take_up_job()?.messages == [lock(0, 0, serial: 2)]
+
+  // A release was lost, or overtook the request.
+  expect crew.receive(granted(0, none_left)) == Output { messages: [release(0)] }
+}
+
+test "a job that found too little stock is given up on time, and a late answer is ignored" {
+  var crew = hurried_fitter()
+  crew.read_count(3)
+  expect crew.pass_deadline(first_job(1))
+    == Output { messages: [release(0), release(1)], events: [gave_up] }
+  _ = crew.take_up_job()
+  expect crew.receive(:decided(txn(1), each(Outcome.all))) == Output {}
+}
+
+test "a job whose changes were sent is seen through, and is done if they commit" {
+  var crew = hurried_fitter()
+  sent = crew.read_count(4)
+  expect crew.pass_deadline(first_job(1)) == Output {} and crew.take_up_job() is none
+  _ = crew.tick()
+  expect crew.tick().messages == sent
+  expect crew.receive(:decided(txn(1), :committed))
+    == Output { events: [:heard(txn(1), :committed), :finished(first_job(1), :done)] }
+
+  // The next job isn't overdue.
+  _ = crew.take_up_job()
+  expect crew.receive(:decided(TxnId { crew: 1, serial: 2 }, :aborted)).messages
+    == [lock(0, 0, serial: 3)]
+}
+
+test "if they abort, it's given up and isn't tried again" {
+  var crew = hurried_fitter()
+  crew.read_count(4)
+  _ = crew.pass_deadline(first_job(1))
+  expect crew.receive(:decided(txn(1), :aborted))
+    == Output { messages: [release(0), release(1)], events: [:heard(txn(1), :aborted), gave_up] }
+}
+
+test "only the job in hand is given up, and only if it has a deadline" {
+  var patient = fitter(), crew = hurried_fitter()
+  expect patient.pass_deadline(first_job(1)) == Output {}
+  _ = crew.pass_deadline(first_job(1))
+  expect crew.pass_deadline(JobId { crew: 1, at: 1 }) == Output {}
+  _ = crew.take_up_job()
+  expect crew.pass_deadline(first_job(1)) == Output {} and crew.is_working()
+}
