@@ -19,7 +19,7 @@ pub fn Labels.crew(self, crew: Size) -> Text {
 }
 
 pub fn Labels.job(self, job: JobId) -> Text {
-  names = @workload.names else panic("only a day's jobs are skipped or listed")
+  names = @workload.names else panic("only a day's jobs are skipped, given up or listed")
   names.jobs[job]
 }
 

@@ -45,6 +45,7 @@ type Happening =
   | message(Message, from: Node?)  // A crew isn't a Node.
   | replication(Shard, Replication)
   | word(to: Size, JobId, Answer)  // It passes between crews at once, and is never lost.
+  | deadline(JobId)
   | crew_tick(Size)
   | replica_tick(Node)
   | recovery(Node)
@@ -173,6 +174,10 @@ fn World.step(edit self) {
       @crews[number].take_word(job, answer)
       @keep_busy(number)
     }
+    :deadline(job) => {
+      @handle_crew_output(@crews[job.crew].pass_deadline(job))
+      @keep_busy(job.crew)
+    }
     :crew_tick(number) => {
       @keep_busy(number)  // The first tick starts the first job.
       @handle_crew_output(@crews[number].tick())
@@ -211,7 +216,12 @@ fn World.handle_crew_output(edit self, take output: crew.Output) {
 fn World.observe_crew(edit self, take event: crew.Event) {
   @sightings.push(:crew(event))
   match take event {
-    :began(id, which) => @history.note_began(id, which, @network.now)
+    :began(id, which) => {
+      @history.note_began(id, which, @network.now)
+      if which.number == 1 and @crews[id.crew].deadline_of(which.job) is some(limit) {
+        @network.schedule_last(limit, :deadline(which.job))
+      }
+    }
     :submitted(submission) => @history.note_submitted(submission)
     :heard(_, _) => {}
     :finished(job, answer) => {
@@ -260,7 +270,7 @@ fn sender(happening: Happening) -> Node? {
   match happening {
     :message(_, from) => from
     :replication(shard, message) => Node { shard, peer: message.from }
-    :word(_, _, _) | :crew_tick(_) | :replica_tick(_) | :recovery(_) => none
+    :word(_, _, _) | :deadline(_) | :crew_tick(_) | :replica_tick(_) | :recovery(_) => none
   }
 }
 

@@ -1,6 +1,7 @@
 import ./audit
 import ./failures { Trigger }
 import ./helpers { first_job, txn }
+import ./history { Ending }
 import ./jobs { Job }
 import ./transactions { Changes }
 import ./workload { Firm }
@@ -266,4 +267,78 @@ test "a staged failure spares a leader that's still cut off, and waits for the n
   expect strikes.map(strike => strike.failure.trigger) == [:grant, :prepare]
   expect strikes[0].node.peer == 0 and strikes[1].node.peer != 0
   expect result.has_counts([98, 98])
+}
+
+fn Run.ending_of(self, job: JobId) -> Ending {
+  @history.endings.first_where(ending => ending.job == job) else panic("every job has one")
+}
+
+test "a job that's given up as it gathers its locks holds nobody up" (seed: Int) {
+  var setup = Setup { ..one_job_each(List.filled(3, take_from_both(2))), seed }
+  setup.conditions.loss = each(0, 30)
+  setup.conditions.repeats = 30
+
+  // That may be time for crew 1's first grant, but not for both. Its releases may be lost.
+  setup.workload.jobs[1][0].deadline = 999us
+  setup.workload.jobs[2][0].after = [first_job(0)]
+  result = run(setup, each(Mode.all))
+  expect result.ending_of(first_job(1)) is Ending { answer: :given_up, time: 999us, .. }
+  expect result.has_counts([96, 96])
+}
+
+test "an answer at the very moment of the deadline is in time" {
+  var setup = one_job_each([take_from_both(2)], stock: 1)
+  mode = each(Mode.all)
+  wait = run(setup, mode).duration
+  (deadline, answer) = each((wait, Answer.out_of_stock), (wait - 1us, Answer.given_up))
+  setup.workload.jobs[0][0].deadline = deadline
+  result = run(setup, mode)
+  expect result.ending_of(first_job(0)).answer == answer and result.history.waits() == [deadline]
+}
+
+test "a deadline runs across all of a job's tries, but not while it's held" {
+  var setup = one_job_each(List.filled(2, take_from_both(2)))
+  setup.workload.jobs[1][0].after = [first_job(0)]
+  setup.staged = [Staged { job: first_job(1), material: 0, trigger: :grant, kind: :cut_off }]
+  mode = each(Mode.all)
+  starts = run(setup, mode).history.starts
+  (first, second) = (starts[txn(1)].time, starts[TxnId { crew: 1, serial: 2 }].time)
+  expect 0s < first < second
+
+  setup.workload.jobs[1][0].deadline = second - first + 1us
+  result = run(setup, mode)
+  expect result.history.starts.size == 3 and result.has_counts([98, 98])
+  ending = result.ending_of(first_job(1))
+  expect ending.answer == :given_up and ending.time == second + 1us
+}
+
+test "changes that were sent by the deadline make the job done, or else are undone first" {
+  var setup = one_job_each([take_from_both(2)])
+  setup.workload.jobs[0][0].deadline = 10ms
+  (trigger, answer, count) =
+    each((Trigger.vote, Answer.done, 98), (:commit, :done, 98), (:grant, :given_up, 100))
+  setup.staged = [Staged { job: first_job(0), material: 0, trigger, kind: :cut_off }]
+  result = run(setup, each(Mode.all))
+  expect result.ending_of(first_job(0)).answer == answer and result.has_counts([count, count])
+  expect result.history.starts.size == 1 and result.duration > 10ms
+}
+
+test "a deadline is kept even if no message arrives" {
+  var setup = one_job_each([take_from_both(1)])
+  setup.conditions.loss = 100
+  setup.workload.jobs[0][0].deadline = 1s
+  result = run(setup, :leaning)
+  expect result.history.waits() == [1s] and result.has_counts([100, 100])
+}
+
+test "deadlines that are all just met change nothing in a run" (seed: Int, mode: Mode) {
+  set_time_limit(120s)
+  var setup = stormy(seed, none)
+  history = run(setup, mode).history
+  for at, wait in history.waits() {
+    job = history.endings[at].job
+    setup.workload.jobs[job.crew][job.at].deadline = wait
+  }
+
+  expect run(setup, mode).history == history
 }

@@ -15,6 +15,7 @@ pub fn line(time: Duration, sighting: Sighting, labels: Labels) -> Text? {
     :crew(:heard(id, outcome)) =>
       "crew {labels.crew(id.crew)} hears that {labels.txn(id)} {outcome.name}"
     :crew(:finished(job, :skipped(_))) => "crew {labels.crew(job.crew)} skips {labels.job(job)}"
+    :crew(:finished(job, :given_up)) => "crew {labels.crew(job.crew)} gives up {labels.job(job)}"
     :crew(:began(_, _)) | :crew(:finished(_, _)) => return none
     :strike(node, failure) => "FAILURE: {node_name(node)} {failure}"
     :recovery(node) => "{node_name(node)} is back"
