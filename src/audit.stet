@@ -22,6 +22,10 @@ pub type Violation =
   | wrong_answer(crew: Size)
   | started_early(TxnId)
   | wrong_skip(crew: Size)
+  | given_up_in_doubt(TxnId)
+  | given_up_early(crew: Size)
+  | started_late(TxnId)
+  | answered_late(crew: Size)
 
 pub Violation is Shown {
   fn text(self) -> Text {
@@ -42,14 +46,19 @@ pub Violation is Shown {
       :wrong_answer(crew) => "crew {crew} gave a job a final answer that no shard had given it"
       :started_early(id) => "{id} began before all that its job is after were reported done"
       :wrong_skip(crew) => "crew {crew} skipped a job too soon, or without the cause that it gave"
+      :given_up_in_doubt(id) => "{id} could still make its changes when its job was given up"
+      :given_up_early(crew) => "crew {crew} gave up a job whose time wasn't up"
+      :started_late(id) => "{id} began after its job's deadline"
+      :answered_late(crew) => "crew {crew} kept a job past its deadline, with no changes in doubt"
     }
   }
 }
 
 pub fn check(workload: Workload, run: Run) {
-  for _, attempt in run.history.attempts {
+  dropped = run.history.dropped()
+  for id, attempt in run.history.attempts {
     check_writers(run, attempt)
-    check_outcome(run.history, attempt)
+    check_outcome(run.history, attempt, is_dropped: dropped.has(id))
   }
 
   endings = endings_by_crew(workload, run.history)
@@ -65,6 +74,7 @@ pub fn check(workload: Workload, run: Run) {
   check_answers(run.history, endings)
   check_starts(workload, run.history, endings)
   for ending in run.history.endings { check_skip(workload, ending, endings) }
+  check_deadlines(workload, run.history)
 }
 
 // The ending of each of each crew's jobs. There has to be just one, and they have to come in order.
@@ -84,11 +94,12 @@ fn endings_by_crew(workload: Workload, history: History) -> List<List<Ending>> {
 }
 
 // A job is answered only after its commit was reported, and is "done" just if that made its
-// changes.
+// changes. One that's given up may still commit, but only if that changes nothing.
 fn check_answers(history: History, endings: [List<Ending>]) {
   for id, attempt in history.attempts {
     if attempt.outcome() != :committed { continue }
     ending = endings[id.crew][attempt.submission.job]
+    if ending.answer == :given_up and attempt.submission.changes.is_empty() { continue }
     due: Answer = if attempt.submission.changes.is_empty() { :out_of_stock } else { :done }
     if ending.answer != due or ending.step < attempt.replies[0].step {
       fail Violation.wrong_answer(id.crew)
@@ -99,8 +110,13 @@ fn check_answers(history: History, endings: [List<Ending>]) {
 // A job's every transaction begins after all that the job is after were answered "done".
 fn check_starts(workload: Workload, history: History, endings: [List<Ending>]) {
   for id, attempt in history.attempts {
-    start = history.starts.get(id) else fail Violation.started_early(id)
-    for earlier in workload.jobs[id.crew][attempt.submission.job].after {
+    if history.starts.get(id)?.which.job.at != attempt.submission.job {
+      fail Violation.started_early(id)
+    }
+  }
+
+  for id, start in history.starts {
+    for earlier in workload.jobs[id.crew][start.which.job.at].after {
       before = endings[earlier.crew][earlier.at]
       if before.answer != :done or before.step > start.step { fail Violation.started_early(id) }
     }
@@ -116,6 +132,39 @@ fn check_skip(workload: Workload, ending: Ending, endings: [List<Ending>]) {
   if awaited.any(before => before.step > ending.step)
       or awaited.first_where(before => before.answer != :done)?.job != cause {
     fail Violation.wrong_skip(crew)
+  }
+}
+
+// When a job with a deadline runs out of time, and its latest try.
+type Timing { limit: Duration, last_try: TxnId }
+
+// No try begins after its job's deadline, and no job is given up before it. An answer comes later
+// only if the last try had sent changes.
+fn check_deadlines(workload: Workload, history: History) {
+  var timings = Map<JobId, Timing>()
+  for id, start in history.starts {
+    job = start.which.job
+    deadline = workload.jobs[job.crew][job.at].deadline else continue
+    edit timing = timings.get_or_insert(job, Timing { limit: start.time + deadline, last_try: id })
+    if start.time > timing.limit { fail Violation.started_late(id) }
+    timing.last_try = id
+  }
+
+  for ending in history.endings {
+    timing = timings.get(ending.job) else {
+      if ending.answer == :given_up { fail Violation.given_up_early(ending.job.crew) }
+      continue
+    }
+
+    if ending.answer == :given_up and ending.time < timing.limit {
+      fail Violation.given_up_early(ending.job.crew)
+    }
+
+    has_sent_changes =
+      history.attempts.get(timing.last_try) is some(last) and not last.submission.changes.is_empty()
+    if ending.time > timing.limit and not has_sent_changes {
+      fail Violation.answered_late(ending.job.crew)
+    }
   }
 }
 
@@ -142,8 +191,14 @@ fn has_written(writer: Attempt, reading: Reading) -> Bool {
   }))
 }
 
-fn check_outcome(history: History, attempt: Attempt) {
+// A transaction that's dropped has let go of its locks, so it may abort, or never reach a shard.
+fn check_outcome(history: History, attempt: Attempt, is_dropped: Bool) {
   id = attempt.submission.id
+  if is_dropped and not attempt.submission.changes.is_empty() {
+    fail Violation.given_up_in_doubt(id)
+  }
+
+  if is_dropped and attempt.replies.is_empty() { return }
   first = attempt.replies.first() else fail Violation.no_single_answer(id)
   if attempt.replies.any(reply => reply.outcome != first.outcome) {
     fail Violation.no_single_answer(id)
@@ -152,7 +207,9 @@ fn check_outcome(history: History, attempt: Attempt) {
   has_read_abort = attempt.writers().any(writer => history.attempts[writer].outcome() == :aborted)
   match first.outcome {
     :committed => if has_read_abort { fail Violation.survived_abort(id) }
-    :aborted => if not has_read_abort and not has_lost_part(history, attempt, first.step) {
+    :aborted => if not (has_read_abort
+        or is_dropped
+        or has_lost_part(history, attempt, first.step)) {
       fail Violation.aborted_without_cause(id)
     }
   }
@@ -186,18 +243,20 @@ fn check_replicas(run: Run, attempt: Attempt) {
 // is worked out afresh, in case a leader failed to name a writer.
 fn replay(workload: Workload, history: History, endings: [List<Ending>]) -> List<Int> {
   due = endings.map(
-    own => own.filter(ending => ending.answer is not :skipped(_)).map(ending => ending.job.at)
+    own => own.filter(ending => ending.answer is :done | :out_of_stock).map(ending => ending.job.at)
   )
   var counts = workload.stock, jobs_done = List.filled(workload.jobs.size, 0)
   var reported = List.filled(counts.size, Step(0))  // when each count's writer was first answered
   for id, attempt in history.attempts {
     if attempt.outcome() != :committed { continue }
     submission = attempt.submission
-    if due[id.crew].get(jobs_done[id.crew]) != submission.job {
-      fail Violation.jobs_not_done_once(id.crew)
-    }
+    if endings[id.crew][submission.job].answer != :given_up {
+      if due[id.crew].get(jobs_done[id.crew]) != submission.job {
+        fail Violation.jobs_not_done_once(id.crew)
+      }
 
-    jobs_done[id.crew] += 1
+      jobs_done[id.crew] += 1
+    }
 
     job = workload.jobs[id.crew][submission.job].changes
     check_work(attempt, job, counts)

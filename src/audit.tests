@@ -1,4 +1,5 @@
 // Each test spoils a sound run in one way, to show that the audit notices.
+import ./crew { Try }
 import ./helpers { first_job, txn }
 import ./history { Election, Reply }
 import ./jobs { Job }
@@ -256,4 +257,68 @@ test "a job that's answered as skipped, though it committed" {
   var run = run_in_line()
   run.history.endings[1].answer = :skipped(first_job(0))
   expect check(jobs_in_line(), run) fails :jobs_not_done_once(1)
+}
+
+// One job that takes 4. It has sent its part within 2 ms, and would be answered after about 21.
+fn hurried_job(stock: Int, deadline: Duration?) -> Workload {
+  Workload { stock: [stock], jobs: [[Job { changes: Map.of_pairs([(0, -4)]), deadline }]] }
+}
+
+fn run_of(workload: Workload) -> Run {
+  simulation.run(Setup { seed: 1, shards: 1, replicas: 3, conditions, workload }, :leaning)
+}
+
+test "a job that's given up before its deadline, or has none" {
+  run = run_of(hurried_job(10, 100us))
+  expect check(hurried_job(10, 100us), run) succeeds
+  expect check(hurried_job(10, each(101us, none)), run) fails :given_up_early(0)
+}
+
+test "a job that's given up while its changes may commit, or after they have" {
+  workload = hurried_job(10, 10ms)
+  var run = run_of(workload)
+  expect check(workload, run) succeeds
+  run.history.endings[0].answer = :given_up
+  expect check(workload, run) fails :wrong_answer(0)
+
+  run.history.attempts[txn(0)].replies = each([], [Reply { outcome: :aborted, step: 1000 }])
+  expect check(workload, run) fails :given_up_in_doubt(txn(0))
+}
+
+test "a try that begins after the deadline, and not just at it" {
+  workload = hurried_job(10, 100us)
+  var run = run_of(workload)
+  second = TxnId { crew: 0, serial: 2 }
+  run.history.note_began(second, Try { job: first_job(0), number: 2 }, 100us)
+  expect check(workload, run) succeeds
+  run.history.starts[second].time = 101us
+  expect check(workload, run) fails :started_late(second)
+}
+
+test "a job that outlasts its deadline, though it had sent no changes" {
+  expect check(hurried_job(10, 99us), run_of(hurried_job(10, 100us))) fails :answered_late(0)
+  expect check(hurried_job(3, 10ms), run_of(hurried_job(3, none))) fails :answered_late(0)
+}
+
+test "giving up excuses only an abort that comes afterward" {
+  workload = hurried_job(3, 10ms)
+  var run = run_of(workload)
+  expect run.history.attempts[txn(0)].outcome() == :committed
+  expect check(workload, run) succeeds
+
+  run.ledgers[0] = List.filled(3, Ledger(Map.of_pairs([(0, 3)])))
+  step = run.history.endings[0].step
+  run.history.attempts[txn(0)].replies = each([], [Reply { outcome: :aborted, step: step + 1 }])
+  expect check(workload, run) succeeds
+  run.history.attempts[txn(0)].replies = [Reply { outcome: :aborted, step: step - 1 }]
+  expect check(workload, run) fails :aborted_without_cause(txn(0))
+}
+
+test "a job that starts too soon, though it's given up before it submits anything" {
+  var workload = jobs_in_line()
+  workload.jobs[1][0].deadline = 1us
+  var run = run_of(workload)
+  expect check(workload, run) succeeds
+  run.history.starts[txn(1)].step = run.history.endings[0].step - 1
+  expect check(workload, run) fails :started_early(txn(1))
 }

@@ -54,6 +54,19 @@ pub fn History.waits(self) -> List<Duration> {
   @endings.filter_map(ending => started.get(ending.job).map(time => ending.time - time))
 }
 
+// The transactions that had been submitted, but not yet answered, when their jobs were given up.
+pub fn History.dropped(self) -> Set<TxnId> {
+  given_up = @endings.filter(ending => ending.answer == :given_up)
+  steps = Map.of(given_up, ending => (ending.job, ending.step))
+  var ids = Set<TxnId>()
+  for id, attempt in @attempts {
+    step = steps.get(JobId { crew: id.crew, at: attempt.submission.job }) else continue
+    if attempt.replies.all(reply => reply.step > step) { ids.add(id) }
+  }
+
+  ids
+}
+
 pub fn History.note_began(edit self, id: TxnId, which: Try, time: Duration) {
   step = @next_step()
   @starts[id] = Start { which, time, step }

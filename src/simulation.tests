@@ -342,3 +342,39 @@ test "deadlines that are all just met change nothing in a run" (seed: Int, mode:
 
   expect run(setup, mode).history == history
 }
+
+test "jobs with deadlines keep the rules whenever leaders fail" (seed: Int, mode: Mode) {
+  set_time_limit(120s)
+  var setup = stormy(seed, none), rng = random.stream(seed, 1)
+  longest = setup.conditions.tick().micros() * [1, 3, 20][rng.below(3)]
+  for edit jobs in setup.workload.jobs {
+    for edit job in jobs {
+      if rng.chance(0.7) { job.deadline = rng.between(1, longest) * 1us }
+    }
+  }
+
+  // Nothing is submitted once its time is up, and a late job ends with the first outcome it hears.
+  var started = Map<JobId, Duration>(), last_heard = Map<Size, Duration>(), overruns = 0
+  result = watch(setup, mode, (time, sighting, _) => {
+    :crew(event) = sighting else return
+    match event {
+      :began(_, which) => _ = started.get_or_insert(which.job, time)
+      :heard(id, _) => last_heard[id.crew] = time
+      :submitted(sent) => {
+        if setup.is_late(JobId { crew: sent.id.crew, at: sent.job }, time, started) {
+          overruns += 1
+        }
+      }
+      :finished(job, _) => {
+        if setup.is_late(job, time, started) and last_heard.get(job.crew) != time { overruns += 1 }
+      }
+    }
+  })
+
+  expect overruns == 0
+  expect audit.check(setup.workload, result) succeeds
+}
+
+fn Setup.is_late(self, job: JobId, time: Duration, started: Map<JobId, Duration>) -> Bool {
+  @workload.jobs[job.crew][job.at].deadline is some(deadline) and time - started[job] > deadline
+}
