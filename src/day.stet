@@ -1,6 +1,9 @@
-// Reads the file that --day names: a firm's own materials and jobs, and the failures to stage.
+// Reads the file that --day names: a firm's own materials, jobs and deadlines, and failures to
+// stage.
+import cli
 import ./failures { Kind, Staged, Trigger }
 import ./jobs { Job, JobId }
+import ./network { Delay }
 import ./transactions { Changes, Material }
 import ./workload { Names, Workload }
 
@@ -23,6 +26,7 @@ pub type Mistake =
   | undeclared(Noun, name: Text)
   | repeated(Noun, name: Text)
   | not_in_job(material: Text, job: Text)
+  | second_deadline(job: Text)
 
 pub Mistake is Shown {
   fn text(self) -> Text {
@@ -32,6 +36,7 @@ pub Mistake is Shown {
       :undeclared(noun, name) => "{noun.name} {name} isn't declared on an earlier line"
       :repeated(noun, name) => "{noun.name} {name} is listed twice"
       :not_in_job(material, job) => "job {job} doesn't change {material}"
+      :second_deadline(job) => "job {job} already has a deadline"
     }
   }
 }
@@ -41,16 +46,18 @@ pub type Noun = material | job
 const max_number = 1_000_000_000
 
 pub table Form | description: Str {
-  line         | "material, job or fail"
+  line         | "material, job, fail or deadline"
   material     | "material NAME COUNT"
   job          | "job NAME CREW: CHANGES, or job NAME CREW after JOBS: CHANGES"
   failure      | "fail JOB MATERIAL MOMENT KIND"
+  deadline     | "deadline JOB TIME"
   name         | "a name, which is one word without commas or colons"
   count        | "a count from 0 to 1000000000"
   change       | "a material and an amount, as in shelves -2"
   amount       | "an amount with a sign, and a size from 1 to 1000000000"
   moment       | "grant, prepare, vote or commit"
   kind         | "crash or cut-off"
+  time         | "a time from 1us to 1m, as in 50ms"
 }
 
 // What the lines so far have declared, in their order.
@@ -90,6 +97,7 @@ fn Reader.read_line(edit self, line: Str) {
     "material" => @read_material(words)
     "job" => @read_job(line)
     "fail" => @read_failure(words)
+    "deadline" => @read_deadline(words)
     else => fail Mistake.wrong_form(:line)
   }
 }
@@ -158,6 +166,14 @@ fn Reader.read_failure(edit self, words: [Str]) {
   @staged.push(Staged { job, material, trigger, kind })
 }
 
+fn Reader.read_deadline(edit self, words: [Str]) {
+  [_, name, time] = words else fail Mistake.wrong_form(:deadline)
+  id = @job_named(name)
+  edit job = @jobs[id.crew][id.at]
+  if job.deadline is not none { fail Mistake.second_deadline(name) }
+  job.deadline = delay(time) else fail Mistake.wrong_form(:time)
+}
+
 fn Reader.job_named(self, name: Str) -> JobId {
   @job_ids.get(name) else fail Mistake.undeclared(:job, name)
 }
@@ -179,6 +195,16 @@ fn amount(word: Str) -> Int? {
   size = try number(try (word.strip_prefix("+") else word.strip_prefix("-")))
   if size == 0 { return none }
   if word.starts_with("-") { -size } else { size }
+}
+
+data TimeOption { time: Delay }
+
+TimeOption is cli.Cli
+
+// A time is written as for --hop, so it's read as an option is. time.parse_duration takes more.
+fn delay(word: Str) -> Duration? {
+  option = cli.parse<TimeOption>("lean", ["--time={word}"]) catch _ { return none }
+  option.time
 }
 
 table trigger_named(word: Str) -> Trigger? {

@@ -63,6 +63,24 @@ test amount {
   "+-1"         => none
 }
 
+test delay {
+  "1us"     => 1us
+  "1.5ms"   => 1500us
+  "1s500ms" => 1500ms
+  "1m"      => 1m
+  "0ms"     => none
+  "-5ms"    => none
+  "1m1us"   => none
+  "1.9us"   => none
+  "50"      => none
+  "--help"  => none
+}
+
+test "a deadline is its own job's, wherever it comes after that" {
+  jobs = parse("{monday}\n  deadline bank 1m\ndeadline cafe 50ms").workload.jobs
+  expect jobs.map(own => own.map(job => job.deadline)) == [[none, 1m], [50ms]]
+}
+
 // What's wrong with this line, if it comes after Monday's and before another bad one.
 fn mistake_in(line: Str) -> Text {
   _ = parse("{monday}\n{line}\nnonsense") catch refusal {
@@ -73,8 +91,8 @@ fn mistake_in(line: Str) -> Text {
 }
 
 test mistake_in {
-  "# fine"                                       => "line 10: expected material, job or fail"
-  "Material oak 1"                               => "expected material, job or fail"
+  "# fine"                                       => "line 10: expected material, job, fail or deadline"
+  "Material oak 1"                               => "expected material, job, fail or deadline"
   "material oak"                                 => "expected material NAME COUNT"
   "material oak 1 # planks"                      => "expected material NAME COUNT"
   "material oak -1"                              => "expected a count from 0 to 1000000000"
@@ -91,6 +109,11 @@ test mistake_in {
   "fail van shelves abort crash"                 => "expected grant, prepare, vote or commit"
   "fail van shelves vote cut_off"                => "expected crash or cut-off"
   "fail van shelves vote"                        => "expected fail JOB MATERIAL MOMENT KIND"
+  "deadline van"                                 => "expected deadline JOB TIME"
+  "deadline van 50 ms"                           => "expected deadline JOB TIME"
+  "deadline van 2m"                              => "expected a time from 1us to 1m, as in 50ms"
+  "deadline bar 50ms"                            => "job bar isn't declared on an earlier line"
+  "deadline van 1s\ndeadline van 1s"             => "line 10: job van already has a deadline"
 }
 
 test "a line of the wrong form is refused" {

@@ -350,3 +350,141 @@ test "the answers are those of the named run, and come after any trace" with sce
     expect traced.contains("(leaning on ") and traced.ends_with(waiting)
   })
 }
+
+const hurried_cafe = """
+  material brackets 4
+  material panels 6
+  material shelves 10
+  job van bob: shelves +5
+  job lorry dan: shelves +3
+  job cafe ann: brackets -3, panels -2, shelves -8
+  job kiosk ann: brackets -2
+  job polish cat after van, cafe: panels -1
+  deadline cafe 35ms
+  """
+
+test "a deadline may be met only by leaning" with scenarios {
+  with_tool(() => {
+    leaning = """
+      van: done
+      lorry: done
+      cafe: done
+      kiosk: out of stock (brackets 1 of 2)
+      polish: done
+      brackets = 1
+      panels = 3
+      shelves = 10
+      """
+    waiting = """
+      van: done
+      lorry: done
+      cafe: given up
+      kiosk: done
+      polish: skipped (after cafe)
+      brackets = 2
+      panels = 6
+      shelves = 18
+      """
+    expect run_day(hurried_cafe, "--answers leaning") == answered(leaning)
+    expect run_day(hurried_cafe, "--answers waiting") == answered(waiting)
+    expect rows(run_day(hurried_cafe, "--trace waiting")).has("35.000 ms crew ann gives up cafe")
+  })
+}
+
+test "a deadline leaves out the time before its job starts" with scenarios {
+  with_tool(() => {
+    text = """
+      material shelves 10
+      job van bob: shelves +5
+      job lorry bob: shelves +1
+      job cafe ann after lorry: shelves -12
+      job bank ann: shelves -5
+      deadline cafe 30ms
+      deadline bank 30ms
+      """
+    expected = """
+      van: done
+      lorry: done
+      cafe: done
+      bank: out of stock (shelves 4 of 5)
+      shelves = 4
+      """
+    expect run_day(text, "--answers leaning") == answered(expected)
+  })
+}
+
+test "a job that's given up frees its locks, and those after it are skipped" with scenarios {
+  with_tool(() => {
+    text = """
+      material brackets 4
+      material panels 6
+      material shelves 10
+      job van bob: shelves +5
+      job cafe ann: brackets -4, panels -6, shelves -1
+      deadline cafe 20ms
+      job kiosk ann: brackets -4, panels -6
+      job sign cat after cafe: shelves -1
+      job polish cat after kiosk, sign: shelves -1
+      fail van shelves grant crash
+      """
+    expected = """
+      van: done
+      cafe: given up
+      kiosk: done
+      sign: skipped (after cafe)
+      polish: skipped (after sign)
+      brackets = 0
+      panels = 0
+      shelves = 15
+      """
+    expect run_day(text, "--answers leaning") == answered(expected)
+  })
+}
+
+const lone_cafe = "material shelves 10\njob cafe ann: shelves -4\n"
+
+test "the shortest deadline passes before any shard hears of the job" with scenarios {
+  with_tool(() => {
+    expect run_day("{lone_cafe}deadline cafe 1us\n", "--answers waiting")
+      == answered("cafe: given up\nshelves = 10")
+  })
+}
+
+test "a job whose changes commit after its deadline is done, so the counts add up" with scenarios {
+  with_tool(() => {
+    expect run_day("{lone_cafe}deadline cafe 10ms\n", "--answers leaning")
+      == answered("cafe: done\nshelves = 6")
+  })
+}
+
+test "a long deadline outlasts a failure, and a skipped job's never passes" with scenarios {
+  with_tool(() => {
+    text = """
+      material shelves 10
+      material brackets 4
+      job cafe ann: shelves -4, brackets -1
+      job bank cat after cafe: shelves -7
+      job polish bob after bank: shelves -1
+      fail cafe shelves prepare cut-off
+      deadline cafe 1m
+      deadline polish 1us
+      """
+    expected = """
+      cafe: done
+      bank: out of stock (shelves 6 of 7)
+      polish: skipped (after bank)
+      shelves = 6
+      brackets = 3
+      """
+    expect run_day(text, "--answers leaning") == answered(expected)
+  })
+}
+
+test "a bad deadline is refused by its line" with scenarios {
+  with_tool(() => {
+    expect run_day("{lone_cafe}deadline cafe 50ms\n\ndeadline cafe 80ms\n")
+      == refusal("--day: line 5: job cafe already has a deadline")
+    expect run_day("{lone_cafe}deadline cafe 0ms\ndeadline bank 50ms\n")
+      == refusal("--day: line 3: expected a time from 1us to 1m, as in 50ms")
+  })
+}
