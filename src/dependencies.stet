@@ -34,15 +34,17 @@ fn is_open(attempt: Attempt, step: Step) -> Bool { attempt.replies.all(reply => 
 pub data Cascade { root: TxnId, dependents: List<TxnId> = [] }
 
 // Puts each aborted transaction in one cascade. If it read from several aborted ones, it joins the
-// cascade of the first.
+// cascade of the first. One that its crew had dropped begins none: it needed no failure to abort,
+// and changed nothing that others could lean on.
 pub fn cascades(history: History) -> List<Cascade> {
   var found = List<Cascade>(), cascade_of = Map<TxnId, Size>()
+  dropped = history.dropped()
   for id, attempt in history.attempts {
     if attempt.outcome() != :aborted { continue }
     if attempt.writers().filter_map(writer => cascade_of.get(writer)).first() is some(at) {
       found[at].dependents.push(id)
       cascade_of[id] = at
-    } else {
+    } else if not dropped.has(id) {
       cascade_of[id] = found.size
       found.push(Cascade { root: id })
     }

@@ -1,6 +1,6 @@
 import random
 import ./crew { Submission }
-import ./helpers { txn }
+import ./helpers { first_job, txn }
 import ./protocol { Grant }
 import ./transactions { Reading }
 
@@ -88,4 +88,15 @@ test "each abort is counted once, under the failure that began it" {
   for crew in 2..=5 { history.note_reply(txn(crew), :aborted) }
   expect cascades(history)
     == [Cascade { root: txn(2), dependents: [txn(4), txn(5)] }, Cascade { root: txn(3) }]
+}
+
+test "an abort that comes after its job was given up isn't put down to a failure" {
+  var history = History {}
+  history.submit(1)
+  history.submit(2)
+  history.submit(3, leans_on: [1])
+  history.note_reply(txn(1), :aborted)
+  for crew in 1..=3 { history.note_finished(first_job(crew), :given_up, 1ms) }
+  for crew in 1..=3 { history.note_reply(txn(crew), :aborted) }
+  expect cascades(history) == [Cascade { root: txn(1), dependents: [txn(3)] }]
 }

@@ -391,6 +391,27 @@ test "a deadline may be met only by leaning" with scenarios {
   })
 }
 
+test "a day with a deadline counts the jobs given up, and their waits" with scenarios {
+  with_tool(() => {
+    printed = rows(run_day(hurried_cafe))
+    at = printed.find("jobs skipped 0 1") else panic("waiting skips polish")
+    expect printed[at + 1..at + 3] == ["jobs given up 0 1", ""]
+    expect rows(run_day("{lone_cafe}deadline cafe 1m")).has("jobs given up 0 0")
+    for result in [run_day(monday), run_command("--jobs 1")] {
+      expect result.exit_code == 0 and not result.stdout.contains("given up")
+    }
+
+    text = "{lone_cafe}job bank ann: shelves -1\ndeadline cafe 100us\ndeadline bank 300us"
+    for row in [
+      "mean wait 0.200 ms 0.200 ms",
+      "longest wait 0.300 ms 0.300 ms",
+      "transactions 0 0",
+    ] {
+      expect rows(run_day(text)).has(row)
+    }
+  })
+}
+
 test "a deadline leaves out the time before its job starts" with scenarios {
   with_tool(() => {
     text = """

@@ -5,6 +5,7 @@ import ./history { History, Node, Strike }
 import ./labels { Labels }
 import ./simulation { Run, Setup }
 import ./transactions { TxnId }
+import ./workload { Workload }
 
 // A longer list ends with a count of the rest.
 const max_listed = 10
@@ -14,7 +15,7 @@ pub fn write(setup: Setup, leaning: Run, waiting: Run) -> Text {
   labels = Labels { workload: setup.workload, history: leaning.history }
   sections: List<Text> = [
     heading(setup),
-    comparison(leaning, waiting, is_day: setup.workload.names is not none),
+    comparison(leaning, waiting, setup.workload),
     time_saved(leaning.duration, waiting.duration) + fairness(leaning, waiting),
     chains(leaning.history, labels),
     strikes(leaning.history.strikes),
@@ -43,12 +44,16 @@ fn heading(setup: Setup) -> Text {
   "{crews} did {jobs} on {materials}, kept by {shards} of {replicas} (seed {setup.seed}).\n"
 }
 
-fn comparison(leaning: Run, waiting: Run, is_day: Bool) -> Text {
+fn comparison(leaning: Run, waiting: Run, workload: Workload) -> Text {
   var rows: List<List<Text>> = [["", "leaning", "waiting"]]
   others = figures(waiting)
   for at, (label, figure) in figures(leaning) { rows.push([label, figure, others[at].1]) }
-  if is_day {
+  if workload.names is not none {
     rows.push(["jobs skipped", skipped(leaning), skipped(waiting)])
+  }
+
+  if workload.has_deadline() {
+    rows.push(["jobs given up", given_up(leaning), given_up(waiting)])
   }
 
   unicode.format_table(rows, [:left, :right, :right])
@@ -81,6 +86,10 @@ fn figures(run: Run) -> List<(Text, Text)> {
 
 fn skipped(run: Run) -> Text {
   run.history.endings.count(ending => ending.answer is :skipped(_)).with_commas()
+}
+
+fn given_up(run: Run) -> Text {
+  run.history.endings.count(ending => ending.answer == :given_up).with_commas()
 }
 
 // Rounds down to a microsecond. The total may be more than a Duration can hold.

@@ -14,6 +14,10 @@ pub data Names { materials: List<Text>, crews: List<Text>, jobs: Map<JobId, Text
 
 pub fn Workload.job_count(self) -> Int { @jobs.sum(jobs => jobs.size) }
 
+pub fn Workload.has_deadline(self) -> Bool {
+  @jobs.any(jobs => jobs.any(job => job.deadline is not none))
+}
+
 pub data Firm { crews: Size, jobs_per_crew: Size, materials: Size, stock: Size } where materials > 0
 
 const max_materials_per_job = 3
