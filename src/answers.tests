@@ -8,7 +8,7 @@ import ./network { Conditions }
 import ./simulation { Setup }
 
 // Job n is "jn", and material n is "mn".
-data PlainJob { crew: Int, after: List<Int>, changes: List<(Int, Int)> }
+data PlainJob { crew: Int, after: List<Int>, changes: List<(Int, Int)>, deadline: Duration? = none }
 data PlainDay { stock: List<Int>, jobs: List<PlainJob> }
 
 fn some_of(count: Int, at_most: Int, edit rng: random.Rng) -> List<Int> {
@@ -38,6 +38,17 @@ fn random_day(is_orderly: Bool, edit rng: random.Rng) -> PlainDay {
   PlainDay { stock, jobs }
 }
 
+// No message arrives within the first, and no job takes as long as the second.
+const hopeless = 1us
+const ample = 1m
+
+// Gives about half of the jobs one of these deadlines.
+fn PlainDay.hurry(edit self, deadlines: [Duration], edit rng: random.Rng) {
+  for edit job in @jobs {
+    if rng.chance(0.5) { job.deadline = deadlines[rng.below(deadlines.size)] }
+  }
+}
+
 fn PlainDay.file(self, edit rng: random.Rng) -> Text {
   var text = ""
   for material, count in @stock { text.add("material m{material} {count}\n") }
@@ -46,6 +57,7 @@ fn PlainDay.file(self, edit rng: random.Rng) -> Text {
     after = if job.after.is_empty() { "" } else { " after {earlier}" }
     changes = job.changes.map(((material, by)) => "m{material} {if by > 0 { "+" } else { "" }}{by}")
     text.add("job j{number} c{job.crew}{after}: {changes.join(", ")}\n")
+    if job.deadline is some(time) { text.add("deadline j{number} {time.micros()}us\n") }
     for (material, _) in job.changes {
       moment = ["grant", "prepare", "vote", "commit"][rng.below(4)]
       kind = ["crash", "cut-off"][rng.below(2)]
@@ -85,6 +97,8 @@ fn PlainDay.model_answers(self) -> List<Text> {
     short = job.changes.filter(((material, by)) => counts[material] + by < 0)
     if job.after.first_where(at => lines[at] != "j{at}: done") is some(cause) {
       lines.push("j{number}: skipped (after j{cause})")
+    } else if job.deadline == hopeless {
+      lines.push("j{number}: given up")
     } else if not short.is_empty() {
       listed = short.map(((material, by)) => "m{material} {counts[material]} of {-by}")
       lines.push("j{number}: out of stock ({listed.join(", ")})")
@@ -101,14 +115,16 @@ fn PlainDay.model_answers(self) -> List<Text> {
 test "an orderly day is answered as if its jobs were done one at a time" (seed: Int) {
   set_time_limit(120s)
   var rng = random.new(seed)
-  plain = random_day(is_orderly: true, edit rng)
+  var plain = random_day(is_orderly: true, edit rng)
+  if each(false, true) { plain.hurry([hopeless, ample], edit rng) }
   expect plain.simulated_answers(edit rng) == plain.model_answers()
 }
 
 test "when crews race, the skips and the final counts still follow from the answers" (seed: Int) {
   set_time_limit(120s)
   var rng = random.new(seed)
-  plain = random_day(is_orderly: false, edit rng)
+  var plain = random_day(is_orderly: false, edit rng)
+  if each(false, true) { plain.hurry([2ms, 5ms, 15ms, 40ms, 200ms], edit rng) }
   lines = plain.simulated_answers(edit rng)
   var counts = plain.stock
   for number, job in plain.jobs {
@@ -116,6 +132,8 @@ test "when crews race, the skips and the final counts still follow from the answ
       expect lines[number] == "j{number}: skipped (after j{cause})"
     } else if lines[number] == "j{number}: done" {
       for (material, by) in job.changes { counts[material] += by }
+    } else if lines[number] == "j{number}: given up" {
+      expect job.deadline is not none
     } else {
       expect lines[number].starts_with("j{number}: out of stock (m")
     }
