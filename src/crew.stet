@@ -70,7 +70,7 @@ spec fn is_first_undone(cause: JobId, jobs: [JobId], word: Map<JobId, Answer>) -
 // What a crew may send.
 spec fn Crew.may_send(self, message: Message) -> Bool {
   :to_shard(shard, request) = message else return false
-  if request is :release(id) { return id != @id() }
+  if request is :release(id) | :give_up(id) { return id != @id() }
   if @tries == 0 { return false }
   job = @jobs.get(@jobs_done)?.changes else return false
   match request {
@@ -303,11 +303,11 @@ fn Crew.end_try(edit self) {
   @grants.clear()
 }
 
-// Lets go of each lock that it has, and of the one that it has asked for. A release may be lost,
-// but a leader repeats its grant until it gets one.
+// Lets go of each lock that it has, and of the one that it has asked for. If that word is lost,
+// the leader repeats its grant until it's released.
 fn Crew.give_up(edit self) -> Output {
   asked = @route().first_items(@grants.size + 1)
-  messages = asked.map(shard => Message.to_shard(shard, :release(@id())))
+  messages = asked.map(shard => Message.to_shard(shard, :give_up(@id())))
   @end_try()
   Output { ..@finish_job(:given_up), messages }
 }

@@ -152,7 +152,7 @@ fn hurried_fitter() -> Crew {
   crew
 }
 
-fn release(shard: Shard) -> Message { :to_shard(shard, :release(txn(1))) }
+fn let_go(shard: Shard) -> Message { :to_shard(shard, :give_up(txn(1))) }
 
 const gave_up: Event = :finished(first_job(1), :given_up)
 
@@ -160,19 +160,20 @@ test "at its deadline a job lets go of the locks that it has or has asked for" {
   var crew = hurried_fitter()
   has_first_lock = each(false, true)
   if has_first_lock { _ = crew.receive(granted(0, none_left)) }
-  messages: List<Message> = if has_first_lock { [release(0), release(1)] } else { [release(0)] }
+  messages: List<Message> = if has_first_lock { [let_go(0), let_go(1)] } else { [let_go(0)] }
   expect crew.pass_deadline(first_job(1)) == Output { messages, events: [gave_up] }
   expect crew.take_up_job()?.messages == [lock(0, 0, serial: 2)]
 
-  // A release was lost, or overtook the request.
-  expect crew.receive(granted(0, none_left)) == Output { messages: [release(0)] }
+  // The shard didn't hear.
+  expect crew.receive(granted(0, none_left))
+    == Output { messages: [:to_shard(0, :release(txn(1)))] }
 }
 
 test "a job that found too little stock is given up on time, and a late answer is ignored" {
   var crew = hurried_fitter()
   crew.read_count(3)
   expect crew.pass_deadline(first_job(1))
-    == Output { messages: [release(0), release(1)], events: [gave_up] }
+    == Output { messages: [let_go(0), let_go(1)], events: [gave_up] }
   _ = crew.take_up_job()
   expect crew.receive(:decided(txn(1), each(Outcome.all))) == Output {}
 }
@@ -197,7 +198,7 @@ test "if they abort, it's given up and isn't tried again" {
   crew.read_count(4)
   _ = crew.pass_deadline(first_job(1))
   expect crew.receive(:decided(txn(1), :aborted))
-    == Output { messages: [release(0), release(1)], events: [:heard(txn(1), :aborted), gave_up] }
+    == Output { messages: [let_go(0), let_go(1)], events: [:heard(txn(1), :aborted), gave_up] }
 }
 
 test "only the job in hand is given up, and only if it has a deadline" {

@@ -215,6 +215,7 @@ pub fn Leader.receive(edit self, message: ToShard, edit out: Effects) {
     :lock(lock) => if @is_new(lock.id) { @locks.request(lock) }
     :prepare(part, granted_in) => @prepare(part, granted_in, edit out)
     :release(id) => @locks.release(id)
+    :give_up(id) => @locks.give_up(id)
     :yes(id, voter) => @count_vote(id, voter, edit out)
     :decided(id, outcome) => @learn_outcome(id, outcome, edit out)
   }

@@ -159,3 +159,13 @@ test "no vote in its name stands in for a leader's own" {
   for voter in 0..=1 { expect leader.hear(:yes(txn(1), voter)) == Effects {} }
   expect leader.replicate(record).messages == [:to_shard(1, :yes(txn(1), 0)), reply(1, :committed)]
 }
+
+test "a transaction that's given up keeps nobody waiting, even if its request comes afterward" {
+  var leader = Leader(0, term, :leaning, stocked())
+  request: ToShard = :lock(Lock { id: txn(1), materials: [0] })
+  if each(true, false) { leader.hear(request) }
+  leader.hear(:give_up(txn(1)))
+  expect leader.hear(request) == Effects {} and leader.is_idle()
+  expect leader.hear(:lock(Lock { id: txn(2), materials: [0] })).messages
+    == [grant(2, Reading { material: 0, count: 10 })]
+}

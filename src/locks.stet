@@ -8,6 +8,7 @@ pub type Locks {
   pub readonly held: Map<TxnId, Lock> = Map(),
   waiting: Map<TxnId, Lock> = Map(),
   queues: Map<Material, List<TxnId>> = Map(),  // None is empty.
+  pub readonly given_up: Set<TxnId> = Set(),
 }
   // A material has one holder at a time.
   claim every id, lock in @held {
@@ -21,6 +22,12 @@ pub type Locks {
     lock.id == id and every material in lock.materials { is_first(@queues, material, id) }
   }
   claim every id, lock in @waiting { lock.id == id and not @held.has(id) }
+
+  // A transaction that's given up never holds a lock or waits for one again.
+  claim every id in @given_up { not @held.has(id) and not @waiting.has(id) }
+  claim every method {
+    every id in old @given_up { @given_up.has(id) }
+  }
 
 spec fn is_first(queues: Map<Material, List<TxnId>>, material: Material, id: TxnId) -> Bool {
   queues.get(material) is some(queue) and queue.size > 0 and queue[0] == id
@@ -38,7 +45,7 @@ pub fn Locks.is_held_by(self, id: TxnId) -> Bool { @held.has(id) }
 pub fn Locks.request(edit self, take lock: Lock) {
   claim identical(@held, old @held)
 
-  if @held.has(lock.id) or @waiting.has(lock.id) { return }
+  if @held.has(lock.id) or @waiting.has(lock.id) or @given_up.has(lock.id) { return }
   for material in lock.materials { @queues.get_or_insert(material, []).push(lock.id) }
   @waiting[lock.id] = lock
 }
@@ -54,6 +61,15 @@ pub fn Locks.release(edit self, id: TxnId) {
     queue.retain(other => other != id)
     if queue.is_empty() { _ = @queues.swap_remove(material) }
   }
+}
+
+// Like `release`, and also turns away a request that this has overtaken.
+pub fn Locks.give_up(edit self, id: TxnId) {
+  claim @given_up.has(id)
+  claim every other: TxnId { other == id or @held.get(other) == (old @held).get(other) }
+
+  @release(id)
+  @given_up.add(id)
 }
 
 // Grants and returns each request that's first in line for all its materials, if none is hidden.

@@ -12,6 +12,7 @@ pub type ToShard =
   | lock(Lock)
   | prepare(Frozen<Part>, granted_in: Term)
   | release(TxnId)  // The crew has no use for this grant.
+  | give_up(TxnId)  // Nor for any lock that it has asked for, though the request is still to come.
   | yes(TxnId, voter: Shard)
   | decided(TxnId, Outcome)
 

@@ -378,3 +378,16 @@ test "jobs with deadlines keep the rules whenever leaders fail" (seed: Int, mode
 fn Setup.is_late(self, job: JobId, time: Duration, started: Map<JobId, Duration>) -> Bool {
   @workload.jobs[job.crew][job.at].deadline is some(deadline) and time - started[job] > deadline
 }
+
+// One crew gives up this many jobs before any shard has heard of them, and then has one more.
+fn rush(job_count: Size) -> Setup {
+  var setup = one_job_each([take_from_both(1)])
+  hopeless = Job { changes: take_from_both(1), deadline: 1us }
+  setup.workload.jobs[0] = List.filled(job_count, hopeless) + setup.workload.jobs[0]
+  setup
+}
+
+test "a rush of jobs that are given up leaves no line for the next to wait in" {
+  result = run(rush(1000), each(Mode.all))
+  expect result.has_counts([99, 99]) and result.duration < 30ms
+}
