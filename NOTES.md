@@ -55,8 +55,10 @@
 - Lost messages can also unseat a leader. That isn't listed as a failure, but the transactions that
   it loses count as "aborted with a leader".
 - `--loss` ends with the last job, so that the replicas can catch up before they're audited.
-- A run stalls if 10,000 ticks pass in which no job is finished and no leader is failed, even if a
-  deadline is still to come.
+- A run stalls if 10,000 ticks pass in which no job is finished, no leader is failed and no lock of a
+  job that was given up gets its turn. It does so even if a deadline is still to come.
+- If a shard doesn't hear that a job was given up, that job's lock is granted in its turn, and its
+  crew then lets go of it.
 - `--hop` and `--replication` are from 1us to 1m, so that the simulated clock doesn't run out.
 - A job that's going to be skipped still holds its crew until all that it's after have their answers.
 - The time for which a job is held isn't part of its wait.

@@ -64,6 +64,8 @@ type World {
   sightings: List<Sighting> = [],  // from the current step
   jobs_done: Size = 0,
   last_job_at: Duration = 0s,
+  given_up: Set<JobId> = Set(),
+  last_cleared_at: Duration = 0s,  // when a lock of one of those last reached the front of its line
 }
 
 pub fn run(setup: Setup, mode: Mode) -> Run {
@@ -145,7 +147,7 @@ fn starting_counts(setup: Setup, shard: Shard) -> Map<Material, Int> {
 
 fn World.is_stalled(self) -> Bool {
   last_strike_at = @history.strikes.last()?.time else 0s
-  @network.now - max(@last_job_at, last_strike_at) > @tick * stall_ticks
+  @network.now - max(max(@last_job_at, @last_cleared_at), last_strike_at) > @tick * stall_ticks
 }
 
 // Whether every shard has a leader with nothing to do, and every replica has caught up with it.
@@ -228,6 +230,7 @@ fn World.observe_crew(edit self, take event: crew.Event) {
       @history.note_finished(job, answer, @network.now)
       @jobs_done += 1
       @last_job_at = @network.now
+      if answer == :given_up { @given_up.add(job) }
       followers = @followers.get(job) else return
       for number in followers { @network.schedule(0s, :word(number, job, answer)) }
     }
@@ -281,6 +284,11 @@ fn World.observe(edit self, node: Node, event: Event) {
   }
 
   if event is :elected(term) { @history.note_elected(node.shard, term) }
+
+  // If word that jobs were given up was lost, their locks are let go one by one, which is progress.
+  if event is :granted(id) and not @given_up.is_empty() {
+    if @given_up.has(@history.starts[id].which.job) { @last_cleared_at = @network.now }
+  }
 }
 
 // A replica may be wrong about what's durable, so its word alone won't do for the audit.

@@ -391,3 +391,10 @@ test "a rush of jobs that are given up leaves no line for the next to wait in" {
   result = run(rush(1000), each(Mode.all))
   expect result.has_counts([99, 99]) and result.duration < 30ms
 }
+
+test "a run isn't stalled while it clears the locks of jobs whose giving up was lost" {
+  set_time_limit(120s)
+  conditions = Conditions { hop: 500us, replication: 1us, loss: 45 }
+  result = run(Setup { ..rush(20_000), conditions, replicas: 1 }, :leaning)
+  expect result.has_counts([99, 99]) and result.duration > conditions.tick() * stall_ticks
+}
