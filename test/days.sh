@@ -46,3 +46,17 @@ awk 'BEGIN {
     print "fail j" n " oak " moments[n % 4 + 1] (n % 3 ? " crash" : " cut-off")
   }
 }' | expect 'pine = 2000'
+
+# Every job but the last has this deadline, and they're dealt among this many crews.
+hurried() {
+  awk -v time="$1" -v crews="$2" 'BEGIN {
+    print "material oak 50001"
+    for (n = 0; n < 50000; n++) print "job j" n " c" n % crews ": oak -1\ndeadline j" n " " time
+    print "job last c0: oak -1"
+  }'
+}
+
+hurried 1us 1 | expect 'oak = 50000'
+hurried 1us 50000 | expect 'oak = 50000'
+hurried 10ms 100 | expect 'last: done'
+hurried 1m 8 | expect 'oak = 0'
