@@ -122,6 +122,23 @@ spec fn Crew.is_short(self, job: Changes) -> Bool {
   }
 }
 
+spec fn Crew.has_deadline_for(self, job: JobId) -> Bool {
+  @tries > 0 and job == @job_id() and @jobs.get(job.at)?.deadline is not none
+}
+
+spec fn Crew.may_have_sent_changes(self) -> Bool {
+  job = @jobs.get(@jobs_done)?.changes else return false
+  @has_all_grants(job) and not @is_short(job)
+}
+
+// Whether the messages give up each lock that it has been granted, and the next that it needs.
+spec fn Crew.lets_go(self, messages: [Message]) -> Bool {
+  job = @jobs.get(@jobs_done)?.changes else return false
+  every at, shard in shards_of(job, @shard_count) {
+    at > @grants.size or messages.has(:to_shard(shard, :give_up(@id())))
+  }
+}
+
 pub fn Crew.new(number: Size, shard_count: Size, take jobs: List<Job>) -> Crew {
   require shard_count > 0 and jobs.all(job => not job.changes.is_empty())
   claim result.word.is_empty() and result.jobs_done == 0 and result.tries == 0
@@ -149,6 +166,8 @@ pub fn Crew.take_up_job(edit self) -> Output? {
   }
 
   claim identical(@jobs, old @jobs) and identical(@word, old @word) and @number == old @number
+
+  claim @is_overdue == old @is_overdue
 
   // A job is held just until there's word of all that it's after.
   claim (result is not none)
@@ -198,6 +217,28 @@ pub fn Crew.tick(edit self) -> Output {
 // since those commit without the crew. So the job's answer then has to wait for their outcome.
 pub fn Crew.pass_deadline(edit self, job: JobId) -> Output {
   claim every sent in result.messages { @may_send(sent) }
+  claim identical(@jobs, old @jobs) and identical(@word, old @word) and @number == old @number
+
+  // The job in hand is given up if it has a deadline, unless it could still change a count.
+  claim if not (old self).has_deadline_for(job) {
+    identical(self, old self) and result.events.is_empty()
+  } else if (old self).may_have_sent_changes() {
+    identical(self, Crew { ..old self, is_overdue: true }) and result.events.is_empty()
+  } else {
+    result.events == [Event.finished(job, :given_up)]
+      and @jobs_done == old @jobs_done + 1
+      and @tries == 0
+      and @serial == old @serial + 1
+      and (old self).lets_go(result.messages)
+  }
+
+  // It never gives up a job while it's free to send a part that changes a count.
+  claim every shard: Shard, part: Frozen<Part>, term: Term {
+    if @jobs_done != old @jobs_done
+        and (old self).may_send(:to_shard(shard, :prepare(part, term))) {
+      every material: Material { not part.changes.has(material) }
+    }
+  }
 
   if not @is_working() or job != @job_id() or @deadline_of(job) is none { return Output {} }
   if not @has_sent_changes() { return @give_up() }
@@ -232,6 +273,10 @@ pub fn Crew.receive(edit self, message: ToCrew) -> Output {
       }
   }
 
+  // A job's time stays up until it's over, and no message puts it up.
+  claim @is_overdue == (old @is_overdue and @jobs_done == old @jobs_done)
+  claim if result.events is [_, :finished(_, :given_up)] { (old self).lets_go(result.messages) }
+
   // It keeps each grant as it came, until that transaction is over.
   claim @serial != old @serial
     or @grants == old @grants
@@ -251,6 +296,7 @@ fn Crew.begin_try(edit self) -> Output {
   proved require @answered == 0
     and @jobs.get(@jobs_done) is some(job)
     and are_done(job.after, @word)
+  proved require not @is_overdue
 
   @tries += 1
   @has_sent_this_tick = true
@@ -306,6 +352,8 @@ fn Crew.end_try(edit self) {
 // Lets go of each lock that it has, and of the one that it has asked for. If that word is lost,
 // the leader repeats its grant until it's released.
 fn Crew.give_up(edit self) -> Output {
+  proved require @is_working()
+
   asked = @route().first_items(@grants.size + 1)
   messages = asked.map(shard => Message.to_shard(shard, :give_up(@id())))
   @end_try()
@@ -327,6 +375,13 @@ fn Crew.route(self) -> List<Shard> { shards_of(@jobs[@jobs_done].changes, @shard
 // A job's shards. Every crew locks in ascending order, so they can't deadlock.
 fn shards_of(job: Changes, shard_count: Size) -> List<Shard> {
   claim every material, _ in job { result.has(material % shard_count) }
+  claim every shard in result {
+    any material, _ in job { material % shard_count == shard }
+  }
+
+  claim every at in 0..result.size {
+    every before in 0..at { result[before] != result[at] }
+  }
 
   Set.of(job.keys().map(material => shard_of(material, shard_count))).keys().sorted()
 }
@@ -357,6 +412,8 @@ fn Crew.changes(self) -> Changes {
 }
 
 fn Crew.has_sent_changes(self) -> Bool {
+  claim result == @may_have_sent_changes()
+
   @grants.size == @route().size and @has_stock_for(@jobs[@jobs_done].changes)
 }
 

@@ -210,6 +210,8 @@ pub fn Leader.receive(edit self, message: ToShard, edit out: Effects) {
     any record in out.records { record is :prepare(logged) and identical(logged, part) }
   }
 
+  claim if message is :give_up(id) { not @locks.held.has(id) }
+
   @heard = proof_only(@heard + [message])
   match message {
     :lock(lock) => if @is_new(lock.id) { @locks.request(lock) }
