@@ -65,6 +65,11 @@ pub type Leader {
     @shard == old @shard and @term == old @term and identical(@inherited, old @inherited)
   }
 
+  // It doesn't forget what was given up, and so never grants that a lock.
+  claim every method {
+    every id in old @locks.given_up { @locks.given_up.has(id) }
+  }
+
 spec fn is_stored(id: TxnId, inherited: Ledger, durable: [Record]) -> Bool {
   inherited.is_pending(id) or any record in durable { record is :prepare(part) and part.id == id }
 }
@@ -210,7 +215,7 @@ pub fn Leader.receive(edit self, message: ToShard, edit out: Effects) {
     any record in out.records { record is :prepare(logged) and identical(logged, part) }
   }
 
-  claim if message is :give_up(id) { not @locks.held.has(id) }
+  claim if message is :give_up(id) { @locks.given_up.has(id) and not @locks.held.has(id) }
 
   @heard = proof_only(@heard + [message])
   match message {
