@@ -6,8 +6,9 @@
   without the crew, and may have done so already, so a job that was "given up" could still change the
   counts. The crew waits for that one try's outcome. The job is then "done", though late, or is given
   up at once if the try aborted. **So a wait can outlast its deadline, and "done" doesn't show that a
-  deadline was met.** A strict limit needs another way to commit, in which the shards wait for the
-  crew's word. That would slow all that leans on such a job, and undo it when the job is given up.
+  deadline was met.** In three runs of 200 jobs with five drawn failures, 50ms on every job still left
+  a longest wait of 375 to 528 ms. A strict limit needs another way to commit, in which the shards wait
+  for the crew's word. That would slow all that leans on such a job, and undo it if that's given up.
 
 ## Rules that must always hold
 1. No transaction is reported committed before everything it read from has committed.

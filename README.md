@@ -20,7 +20,7 @@ the dependency chains and the cascaded aborts. The jobs are drawn from a seed, o
     tmp/main --help
 
 `T3.8` is crew 3's eighth transaction, and `A <- B` means that B leans on A. A job's wait runs from
-its start until its crew hears its final answer, retries included. Times are simulated, and the same
+its start until its crew has its final answer, retries included. Times are simulated, and the same
 options always give the same report. The exit code is 1 if the audit finds a broken rule, 2 for a
 wrong option or day, 3 if a run stalls, as it may when most messages are lost, and 101 if the output
 can't be written or a check inside a node fails.
@@ -40,6 +40,7 @@ with the square of how many transactions wait in one line: 4,000 take about 5 se
     job bank cat after cafe: shelves -4, brackets -1
     job polish bob after van, bank: shelves -1
     fail cafe shelves prepare cut-off
+    deadline cafe 1s
 
 - A name is a word without commas or colons. A material or a job is declared once, before it's used.
   A bad file is refused before anything runs, with the number of its first bad line.
@@ -53,6 +54,13 @@ with the square of how many transactions wait in one line: 4,000 take about 5 se
   first does `grant`, `prepare`, `vote` or `commit` for any try of that job. KIND is `crash` or
   `cut-off`. A line strikes at most once a run, and never a leader that's still failed. No other
   failures are drawn unless you give `--failures`.
+- `deadline JOB TIME` limits that job's wait, in both runs. TIME is written as for `--hop`, from 1us to
+  1m, and a job has at most one. If the job has no answer when the time is up, its crew lets go of its
+  locks and goes on to the next. Its answer is `given up`, those after it are skipped, and the report
+  counts it in a last row, `jobs given up`.
+- **Changes that have already gone to the shards can't be called back at the deadline,** since they
+  may have committed. The crew waits to hear, and the job is then `done`, though late, or is given up
+  if that try aborted. So a wait can outlast its deadline, most of all when a leader fails.
 
 The report and the trace use the file's names, and `cafe.2` is that job's second try.
 `--answers leaning` or `--answers waiting` still audits both runs, but prints just this for that one:
@@ -96,6 +104,8 @@ changed a material that it read, whether or not anyone named that one.
 
 **A leader:**
 - A material has one holder at a time. A grant goes to the holder, with the ledger's readings.
+- Once it hears that a transaction is given up, that holds no lock. Its lock table never again gives
+  that transaction a lock or a place in line.
 - It prepares a part just when that's new, has current readings, and holds a lock from this term.
 - It votes yes only for a part that it knows to be durable, once all that it read from has committed.
 - It commits only a durable part, and only after a yes from each of the other shards that the part
@@ -114,14 +124,19 @@ changed a material that it read, whether or not anyone named that one.
 - A part carries every reading that its shard granted, and so every writer, and names all the job's
   shards. It makes that shard's changes, unless one of the job's counts is too low, and then none.
 - No part takes more than the count that it read.
-- Once it has started a job, it moves on just when it hears that this committed, and tries again just
-  when it hears that it aborted.
+- Once it has started a job, it moves on just when it hears that this committed, or gives it up. It
+  tries again just when it hears that it aborted, and hasn't been told that the job's time is up.
+- It gives up only a job that has a deadline, once it's told that the time is up. It does so at once,
+  unless it has all its grants and enough stock, and so may have sent changes. Then it does so just if
+  that try aborts.
+- As it gives up, it tells each shard that has granted that try a lock, and the next on its way.
 - It asks for no lock and sends no part for a job until it's been told that all that the job is after
   were done.
 - It skips a job just when it has word of all of those, and one wasn't done. It names the first such.
-- It gives a job one final answer, as it moves on. Unless that's a skip, it's "out of stock" if a count
+- It gives a job one final answer, as it moves on. After a commit, that's "out of stock" if a count
   that it read was too low, and otherwise "done".
-- That the word it's given is true, and reaches it, is only audited and tested.
+- That the word it's given is true, and reaches it, is only audited and tested. So is its being told
+  of a deadline at the right time.
 
 **A replica's log:**
 - Its term never goes back, and it doesn't change its vote within one.
@@ -146,21 +161,26 @@ At the end of every run, src/audit.stet checks these across all the nodes:
 - Each writer that a leader named had changed that material, and left the count that was read. A
   waiting shard named none.
 - Every abort read from an aborted transaction, or had a part that never became durable on a shard
-  whose leader was replaced.
+  whose leader was replaced, or changed nothing and came after its job was given up.
 - Running the committed transactions one at a time gives the same readings, the same "out of stock"
-  answers and the same final counts on every replica. Every job that wasn't skipped committed once,
-  and every replica committed just the transactions that were answered "committed".
+  answers and the same final counts on every replica. Every job that wasn't skipped or given up
+  committed once, and every replica committed just the transactions that were answered "committed".
 - Every job got one final answer. It was "done" just if the job's changes were committed, and unless
-  it was a skip, it came after that commit was reported.
+  the job was skipped or given up, it came after that commit was reported.
 - No try of a job began before all that it's after were answered "done". A skip came after all their
   answers, and named the first that wasn't "done".
+- No job was given up before its deadline, without one, or while it had sent changes that no shard
+  had answered. No try began after its job's deadline, and an answer came later than that only if the
+  last try had sent changes.
 
 A part counts as durable there once a replica says so, and the simulator finds it in the logs of
-most of that shard's replicas.
+most of that shard's replicas. A run doesn't end while any shard's leader still has a lock out.
 
 ### Only tested
 - That the protocol always passes that audit and finishes, under crashes, cut-off leaders, and lost,
   late and repeated messages.
+- That a job that's given up stops no other from finishing, even if a shard doesn't hear of it, and
+  that nothing is submitted after its deadline.
 - That a shard's replicas agree on one log, and that a leader's records add up to its own ledger.
 - That a replica passes on its leader's messages, and that locks are granted in turn.
 - The simulator's failures, staged or drawn, the audit itself and the report's figures.
