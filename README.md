@@ -92,62 +92,71 @@ Each proof is about one node, and holds for any messages in any order. **That th
 rules together isn't proved.** That's audited in every run, and tested.
 
 ### Proved
-Here a part has *read from* every part that was pending on its shard when it was prepared, and that
-changed a material that it read, whether or not anyone named that one.
+A *part* is one shard's share of a transaction. It's *pending* from when it's prepared until it
+commits or aborts, and *durable* once most of the shard's replicas have stored it. It has *read from*
+each part that was pending when it was prepared, and that changed a material that it read.
 
-**A ledger:**
-- Its counts equal the starting counts plus exactly the changes that it has committed, each once. No
-  change takes one below zero, or is made to a count other than the one that its transaction read.
-- A reading is the committed count plus the pending changes, and names the newest of their writers.
+**A ledger,** which is one node's copy of a shard's counts:
+- Its counts equal the starting counts plus exactly the changes that it has committed, each once.
+- No change takes a count below zero, or is made to a count other than the one that was read.
+- A count that it gives out is the committed count plus the pending changes. It names the last
+  transaction that made one of those.
 - A part commits only after all that it read from has, and an outcome never changes.
 - An abort undoes all that read from it, directly or through others, and nothing else.
 
-**A leader:**
-- A material has one holder at a time. A grant goes to the holder, with the ledger's readings.
-- Once it hears that a transaction is given up, that holds no lock. Its lock table never again gives
-  that transaction a lock or a place in line.
-- It prepares a part just when that's new, has current readings, and holds a lock from this term.
-- It votes yes only for a part that it knows to be durable, once all that it read from has committed.
-- It commits only a durable part, and only after a yes from each of the other shards that the part
-  names, or another leader's word that it has committed.
-- It tells crews and shards only the outcomes in its ledger. Those that it inherited are taken on
-  trust from the log.
-- It undoes a prepared part only when another shard reports an abort, and then only that transaction
-  and what's built on it. Without such a report, it aborts a new part only if that has a grant
-  from this term and leaned on an abort, or once its own refusal of it is durable.
-- It refuses only a new transaction that holds no lock from this term, or whose readings are stale.
-- It logs a prepare, a commit or an abort only if it has made that itself, or is refusing that part.
-- It meets all of its ledger's conditions, which aren't checked there at run time.
+**A leader,** for as long as it leads:
+- It lets one transaction at a time hold a material's lock, and grants it with the ledger's counts.
+- Once it hears that a transaction is given up, that transaction holds none of its locks, and never
+  gets one or waits for one again.
+- It prepares a part just when that part is new, holds a lock that this leader granted, and read
+  counts that are still current. It refuses only a new one that lacks such a lock or such counts.
+- It votes yes for a part only once it knows that the part is durable, and all that the part read from
+  has committed.
+- It commits a part only once that's durable, and each of the transaction's other shards has voted
+  yes or one of them has reported the commit.
+- It tells crews and shards only the outcomes in its ledger.
+- It undoes a prepared part only when another shard reports an abort, and then undoes only that
+  transaction and what's built on it.
+- Without such a report, it aborts a new part in only two cases: its refusal of the part has become
+  durable, or it granted the part's lock and the part leaned on a transaction that aborted.
+- It logs only what it has itself prepared, committed, aborted or refused.
+- It asks its ledger only for steps that the ledger allows, so the ledger's rules hold for it.
 
 **A crew:**
-- It sends no part until it has a grant from each of the job's shards.
-- A part carries every reading that its shard granted, and so every writer, and names all the job's
-  shards. It makes that shard's changes, unless one of the job's counts is too low, and then none.
+- It sends no part until each of the job's shards has granted it a lock.
+- A part lists all the job's shards, and all that the crew read on that one, with whom it leans on.
+  It makes that shard's changes, or none at all if any of the job's counts is too low.
 - No part takes more than the count that it read.
-- Once it has started a job, it moves on just when it hears that this committed, or gives it up. It
-  tries again just when it hears that it aborted, and hasn't been told that the job's time is up.
-- It gives up only a job that has a deadline, once it's told that the time is up. It does so at once,
-  unless it has all its grants and enough stock, and so may have sent changes. Then it does so just if
-  that try aborts.
-- As it gives up, it tells each shard that has granted that try a lock, and the next on its way.
-- It asks for no lock and sends no part for a job until it's been told that all that the job is after
-  were done.
-- It skips a job just when it has word of all of those, and one wasn't done. It names the first such.
+- Once it has started a job, it moves on just when it hears that the job committed, or gives it up.
+  It tries again just when it hears of an abort, and hasn't been told that the time is up.
+- It gives up only a job that has a deadline, and only once it's told that the time is up. It does so
+  at once, unless it has all its locks and enough stock, and so may have sent changes. In that case it
+  gives up just if that try aborts.
+- As it gives up, it tells each shard whose lock it has, and the next one that it needs.
+- It asks for no lock and sends no part for a job until it's told that every job in its `after` list
+  was done.
+- It skips a job just when it has been told the answers of that whole list, and one wasn't "done". It
+  names the first of those.
 - It gives a job one final answer, as it moves on. After a commit, that's "out of stock" if a count
-  that it read was too low, and otherwise "done".
-- That the word it's given is true, and reaches it, is only audited and tested. So is its being told
-  of a deadline at the right time.
+  that it read was too low, and otherwise "done", even past the deadline.
 
 **A replica's log:**
-- Its term never goes back, and it doesn't change its vote within one.
-- A leader counts an entry as durable only when its tally says that most of the group has stored it.
-  That the tally is true is only audited and tested.
-- A leader isn't told that a record is durable until the log says that it is.
+- Its term, which numbers the elections, never goes back. The vote that it has recorded for a term
+  never changes. That it sends no other vote is only tested.
+- A leader counts an entry as durable only when its tally says that most replicas have stored it.
+- A leader isn't told that an entry is durable until the log says so.
 
-**The command** prints a report or answers only of runs that have passed the audit.
+**The command** prints a report or answers only for runs that have passed the audit. A trace is
+printed before the audit.
 
-The proofs stop at each node's edge. They don't say that anything gets sent or finished, or that a
-call can't panic, as it would if a count overflowed.
+**Where the proofs stop:**
+- A node takes what it's told on trust. That includes other jobs' answers, that a deadline has passed,
+  and what other replicas have stored. That those are true and timely is only audited or tested.
+- No proof spans a change of leader. A new leader trusts the log, and knows nothing of the old one's
+  locks or give-ups. An old one that's cut off may still be granting the same locks. So it's audited,
+  and not proved, that an answer survives a failure.
+- They don't say that any message arrives or any job finishes, or that the program can't panic, as it
+  would if a count overflowed.
 
 ### Checked as it runs
 The program stops if a replica is given a record that its ledger can't take, if a log would lose an
