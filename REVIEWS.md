@@ -49,3 +49,46 @@ The first two use this day, which has no failures:
 - 10,000 crews, jobs on 10,000 materials, 200,000 hurried jobs on a lossy network, 1,000 shards,
   101 replicas, `--failures 100000`, deadlines with every message lost, and the extremes of `--hop`
   and `--replication`.
+
+## 2027-01-09, at 3a679ab
+
+A second look at the same code. One more bug was found, a rare one. The stall above is still open.
+No run gave a wrong count, took back an answer or panicked.
+
+### Bug: a `fail` line can be spent on a replica that was replaced as leader
+    awk 'BEGIN { print "material oak 100\nmaterial glue 100"
+      for (n = 0; n < 22; n++) print "job j" n " ann: oak -1"
+      print "job last ann: glue -1\nfail j0 oak prepare cut-off\nfail last glue grant crash" }' > two.txt
+    tmp/main --day two.txt --shards 1 --seed 6 --trace leaning
+
+- **Right answer:** the second line crashes replica 2, which has led the shard since 214 ms and grants
+  `last` the lock that it uses. README.md says that the line "fails the leader of that material's
+  shard", and the waiting run does crash replica 2.
+- **What it did:** it crashed replica 0 at 751.765 ms. That had been replaced 537 ms before, and was
+  just back from being cut off. The real leader never failed, so `last` took 22 ms, against 168 ms in
+  the waiting run. The report gives each run 2 leader failures, and says `Time saved: 123.913 ms, or
+  13.8%` with no warning. Yet leaning was 22 ms behind when `last` began.
+- Seeds 16, 17 and 31 also crash the old leader, of the first 40. Drawn failures can too: in 249 of
+  the 12,000 mixed runs below, but in none of 1,000 seeds with the default options.
+
+### For the owner to decide
+1. **Should a trace show every abort?** `--help` says that it prints "each event". In
+   `tmp/main --seed 3 --trace leaning`, the report says `T3.33 took 8 with it`, and crew 3 hears that
+   T3.33 aborted. But no shard is shown aborting it, so the trace gives no cause for the transaction
+   that began the cascade. 30 of the first 200 seeds have such an abort, with the default options.
+2. **Should a lost message still be repeated?** It is, so `--repeats` takes back some of `--loss`, and
+   no page says so. `--loss 100 --repeats 100 --replicas 1` does all 400 jobs, though `--help` calls
+   that 100% of messages lost. Someone who sets both tests a kinder network than they asked for.
+
+### What was tried
+- 12,000 drawn runs with up to 40 failures, 1 to 5 replicas, hops from 1us to 20ms, replication from
+  1us to 1s, loss and repeats. A separate script worked out the leaning run's six rows of transactions,
+  its chains and who was in each listed cascade from the trace. All agreed, but for the chain lengths
+  in 41 runs, each of which has an abort that the trace leaves out.
+- A search for a cascade that feeds on its own retries and never ends: up to 1,000 crews and 200
+  shards, hops down to 1us, and days bred to abort the most. Every cascade ended.
+- 1,000 crews at 49% loss, 51 replicas at 30%, even numbers of replicas, 4,000 failures in 160,000
+  jobs, 1,000 jobs of 300 materials each, and a million materials. Each took under 20 seconds.
+  3,000 shards took 4 seconds, and runs on 10,000 and 100,000 were stopped after 25.
+- Days whose names are keywords, start with `#` or are wide characters. Odd spaces, minus signs and
+  numbers, a bare CR, a day given twice in one file, and the report piped back in as a day.
