@@ -391,14 +391,15 @@ test "a deadline may be met only by leaning" with scenarios {
   })
 }
 
-test "a day with a deadline counts the jobs given up, and their waits" with scenarios {
+test "a day with a deadline counts the jobs given up or late, and their waits" with scenarios {
   with_tool(() => {
     printed = rows(run_day(hurried_cafe))
     at = printed.find("jobs skipped 0 1") else panic("waiting skips polish")
-    expect printed[at + 1..at + 3] == ["jobs given up 0 1", ""]
+    expect printed[at + 1..at + 4] == ["jobs given up 0 1", "jobs done late 0 0", ""]
     expect rows(run_day("{lone_cafe}deadline cafe 1m")).has("jobs given up 0 0")
     for result in [run_day(monday), run_command("--jobs 1")] {
       expect result.exit_code == 0 and not result.stdout.contains("given up")
+      expect not result.stdout.contains("done late")
     }
 
     text = "{lone_cafe}job bank ann: shelves -1\ndeadline cafe 100us\ndeadline bank 300us"
@@ -471,10 +472,55 @@ test "the shortest deadline passes before any shard hears of the job" with scena
   })
 }
 
-test "a job whose changes commit after its deadline is done, so the counts add up" with scenarios {
+test "a job whose changes commit after its deadline is done but late, so the counts add up"
+    with scenarios {
   with_tool(() => {
     expect run_day("{lone_cafe}deadline cafe 10ms\n", "--answers leaning")
+      == answered("cafe: done (late)\nshelves = 6")
+  })
+}
+
+test "a job is late by a microsecond, and still lets those after it start" with scenarios {
+  with_tool(() => {
+    expect run_day("{lone_cafe}deadline cafe 21638us\n", "--answers leaning")
       == answered("cafe: done\nshelves = 6")
+
+    text = """
+      material shelves 10
+      job cafe ann: shelves -4
+      job bank bob after cafe: shelves -6
+      job kiosk bob: shelves -1
+      deadline cafe 21637us
+      deadline bank 30ms
+      deadline kiosk 30ms
+      """
+    expected = """
+      cafe: done (late)
+      bank: done
+      kiosk: out of stock (shelves 0 of 1)
+      shelves = 0
+      """
+    expect run_day(text, "--answers leaning") == answered(expected)
+  })
+}
+
+// Eight crews do 200 jobs, each of which has 10 ms. A commit takes over 20.
+fn rush() -> Text {
+  var text = ""
+  for n in 0..4 { text.add("material m{n} 1000\n") }
+  for n in 0..200 {
+    text.add("job j{n} c{n % 8}: m{n % 4} -1, m{(n + 1) % 4} -1\ndeadline j{n} 10ms\n")
+  }
+
+  text
+}
+
+test "a day on which no deadline is met shows none as met" with scenarios {
+  with_tool(() => {
+    listed = rows(run_day(rush(), "--answers leaning"))
+    expect listed.count(line => line.ends_with(": done (late)")) == 199
+    expect not listed.any(line => line.ends_with(": done"))
+    expect rows(run_day(rush())).has("jobs done late 199 31")
   })
 }
 
