@@ -5,6 +5,7 @@ import ./day
 import ./failures
 import ./leader { Mode }
 import ./network { Conditions }
+import ./report
 import ./simulation { Setup }
 
 // Job n is "jn", and material n is "mn".
@@ -68,9 +69,9 @@ fn PlainDay.file(self, edit rng: random.Rng) -> Text {
   text
 }
 
-fn PlainDay.simulated_answers(self, edit rng: random.Rng) -> List<Text> {
+fn PlainDay.setup(self, edit rng: random.Rng) -> Setup {
   today = day.parse(@file(edit rng))
-  setup = Setup {
+  Setup {
     seed: rng.below(1000),
     shards: rng.between(1, 4),
     replicas: rng.between(1, 5),
@@ -84,13 +85,18 @@ fn PlainDay.simulated_answers(self, edit rng: random.Rng) -> List<Text> {
     failures: failures.plan(rng.below(3), @jobs.size, none, rng.next()),
     staged: today.staged,
   }
+}
 
+fn PlainDay.simulated_answers(self, edit rng: random.Rng) -> List<Text> {
+  setup = @setup(edit rng)
   run = simulation.run(setup, Mode.all[rng.below(2)])
   audit.check(setup.workload, run)
   write(setup.workload, run).lines().map(line => "{line}")
 }
 
-// Does the jobs one at a time, in file order.
+fn is_done(line: Str) -> Bool { line.ends_with(": done") or line.ends_with(": done (late)") }
+
+// Does the jobs one at a time, in file order. None is late, since each has ample time or none.
 fn PlainDay.model_answers(self) -> List<Text> {
   var counts = @stock, lines = List<Text>()
   for number, job in @jobs {
@@ -128,9 +134,10 @@ test "when crews race, the skips and the final counts still follow from the answ
   lines = plain.simulated_answers(edit rng)
   var counts = plain.stock
   for number, job in plain.jobs {
-    if job.after.first_where(at => lines[at] != "j{at}: done") is some(cause) {
+    if job.after.first_where(at => not is_done(lines[at])) is some(cause) {
       expect lines[number] == "j{number}: skipped (after j{cause})"
-    } else if lines[number] == "j{number}: done" {
+    } else if is_done(lines[number]) {
+      expect lines[number].starts_with("j{number}: ")
       for (material, by) in job.changes { counts[material] += by }
     } else if lines[number] == "j{number}: given up" {
       expect job.deadline is not none
@@ -140,4 +147,50 @@ test "when crews race, the skips and the final counts still follow from the answ
   }
 
   expect lines[plain.jobs.size..] == List.filled_by(counts.size, at => "m{at} = {counts[at]}")
+}
+
+// A run, and how long each job that was done took, as timed by someone who watched it.
+fn timed_run(setup: Setup, mode: Mode) -> (Run, Map<JobId, Duration>) {
+  var started = Map<JobId, Duration>(), took = Map<JobId, Duration>()
+  run = simulation.watch(setup, mode, (time, sighting, _) => {
+    if sighting is :crew(:began(_, which)) and which.number == 1 { started[which.job] = time }
+    if sighting is :crew(:finished(job, :done)) { took[job] = time - started[job] }
+  })
+
+  (run, took)
+}
+
+test "a job is shown and counted as late just if it was done after its deadline" (seed: Int) {
+  set_time_limit(120s)
+  var rng = random.new(seed)
+  var plain = random_day(is_orderly: false, edit rng)
+  plain.hurry([5ms, 15ms, 40ms, 200ms], edit rng)
+  var setup = plain.setup(edit rng)
+  names = setup.workload.names else panic("a day has names")
+
+  // Some deadlines are moved to within a microsecond of one run's answers.
+  for job, wait in timed_run(setup, Mode.all[rng.below(2)]).1 {
+    if rng.chance(0.5) {
+      setup.workload.jobs[job.crew][job.at].deadline = wait + rng.between(-1, 1) * 1us
+    }
+  }
+
+  var runs = List<Run>(), row = "jobs done late"
+  for mode in [Mode.leaning, :waiting] {
+    (run, took) = timed_run(setup, mode)
+    var late = List<Text>()
+    for job, name in names.jobs {
+      deadline = setup.workload.jobs[job.crew][job.at].deadline else continue
+      if took.get(job) is some(wait) and wait > deadline { late.push("{name}: done (late)") }
+    }
+
+    listed = write(setup.workload, run)
+    expect listed.lines().filter(line => line.contains("late")).join("\n") == late.join("\n")
+    row.add(" {late.size}")
+    runs.push(run)
+  }
+
+  printed = report.write(setup, runs[0], runs[1])
+  expect printed.lines().any(line => line.words().list().join(" ") == row)
+    == setup.workload.has_deadline()
 }
