@@ -1,14 +1,7 @@
 # Notes
 
 ## Open questions about the spec
-- **Should a job be given up if its changes have already gone to the shards when its time is up?**
-  The ticket says so, but here it isn't, since rules 4, 5 and 7 outrank that. The shards commit
-  without the crew, and may have done so already, so a job that was "given up" could still change the
-  counts. The crew waits for that one try's outcome. The job is then "done", though late, or is given
-  up at once if the try aborted. **So a wait can outlast its deadline, and "done" doesn't show that a
-  deadline was met.** In three runs of 200 jobs with five drawn failures, 50ms on every job still left
-  a longest wait of 375 to 528 ms. A strict limit needs another way to commit, in which the shards wait
-  for the crew's word. That would slow all that leans on such a job, and undo it if that's given up.
+None.
 
 ## Rules that must always hold
 1. No transaction is reported committed before everything it read from has committed.
@@ -24,6 +17,7 @@
 9. No job is given up before its deadline, or if it has none.
 10. No try of a job begins after its deadline.
 11. A job that's given up leaves no lock behind to stop other jobs from finishing.
+12. A job is shown as late just if it was done after its deadline.
 
 ## Other rules that a user would notice
 - Only leaders fail. Crews never do, and a replica's disk is never lost.

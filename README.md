@@ -57,10 +57,12 @@ with the square of how many transactions wait in one line: 4,000 take about 5 se
 - `deadline JOB TIME` limits that job's wait, in both runs. TIME is written as for `--hop`, from 1us to
   1m, and a job has at most one. If the job has no answer when the time is up, its crew lets go of its
   locks and goes on to the next. Its answer is `given up`, those after it are skipped, and the report
-  counts it in a last row, `jobs given up`.
+  counts it in the row `jobs given up`.
 - **Changes that have already gone to the shards can't be called back at the deadline,** since they
-  may have committed. The crew waits to hear, and the job is then `done`, though late, or is given up
-  if that try aborted. So a wait can outlast its deadline, most of all when a leader fails.
+  may have committed. The crew waits to hear, and the job is then `done (late)`, or is given up if
+  that try aborted. So a wait can outlast its deadline, most of all when a leader fails.
+- A late job counts as done, for the counts and for the jobs after it, and the report's last row is
+  `jobs done late`. An answer at the deadline's very moment is in time.
 
 The report and the trace use the file's names, and `cafe.2` is that job's second try.
 `--answers leaning` or `--answers waiting` still audits both runs, but prints just this for that one:
@@ -194,3 +196,4 @@ most of that shard's replicas. A run doesn't end while any shard's leader still 
 - That a replica passes on its leader's messages, and that locks are granted in turn.
 - The simulator's failures, staged or drawn, the audit itself and the report's figures.
 - Reading a day, and listing its answers. Generated days are compared with a plain model.
+- That a job is shown and counted as late just if it was done after its deadline.

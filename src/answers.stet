@@ -10,6 +10,7 @@ pub fn write(workload: Workload, run: Run) -> Text {
   names = workload.names else panic("only a day's answers are listed")
   labels = Labels { workload, history: run.history }
   answers = Map.of(run.history.endings, ending => (ending.job, ending.answer))
+  late = run.history.late_jobs(workload)
 
   // A try that was aborted may have found other counts.
   var committed = Map<JobId, read Submission>()
@@ -19,6 +20,7 @@ pub fn write(workload: Workload, run: Run) -> Text {
   }
 
   var lines = names.jobs.map((job, name) => match answers[job] {
+    :done if late.has(job) => "{name}: done (late)"
     :done => "{name}: done"
     :out_of_stock => {
       changes = workload.jobs[job.crew][job.at].changes

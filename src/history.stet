@@ -4,6 +4,7 @@ import ./failures { Failure }
 import ./jobs { Answer, JobId }
 import ./raft { Peer, Term }
 import ./transactions { Outcome, Shard, TxnId }
+import ./workload { Workload }
 
 // A position in the order of everything that was seen. Unlike a time, it has no ties.
 pub type Step = Size
@@ -49,9 +50,28 @@ pub data History {
 
 // For each job that started, the time from then until its crew heard its final answer.
 pub fn History.waits(self) -> List<Duration> {
+  started = @start_times()
+  @endings.filter_map(ending => started.get(ending.job).map(time => ending.time - time))
+}
+
+// The jobs that were done after their deadlines. An answer at that very moment is in time.
+pub fn History.late_jobs(self, workload: Workload) -> Set<JobId> {
+  started = @start_times()
+  var late = Set<JobId>()
+  for ending in @endings {
+    job = ending.job
+    deadline = workload.jobs[job.crew][job.at].deadline else continue
+    if ending.answer == :done and ending.time - started[job] > deadline { late.add(job) }
+  }
+
+  late
+}
+
+// When each job's first try began.
+fn History.start_times(self) -> Map<JobId, Duration> {
   var started = Map<JobId, Duration>()
   for _, start in @starts { _ = started.get_or_insert(start.which.job, start.time) }
-  @endings.filter_map(ending => started.get(ending.job).map(time => ending.time - time))
+  started
 }
 
 // The transactions that had been submitted, but not yet answered, when their jobs were given up.

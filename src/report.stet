@@ -54,6 +54,7 @@ fn comparison(leaning: Run, waiting: Run, workload: Workload) -> Text {
 
   if workload.has_deadline() {
     rows.push(["jobs given up", given_up(leaning), given_up(waiting)])
+    rows.push(["jobs done late", late(leaning, workload), late(waiting, workload)])
   }
 
   unicode.format_table(rows, [:left, :right, :right])
@@ -91,6 +92,8 @@ fn skipped(run: Run) -> Text {
 fn given_up(run: Run) -> Text {
   run.history.endings.count(ending => ending.answer == :given_up).with_commas()
 }
+
+fn late(run: Run, workload: Workload) -> Text { run.history.late_jobs(workload).size.with_commas() }
 
 // Rounds down to a microsecond. The total may be more than a Duration can hold.
 fn mean(times: [Duration]) -> Duration {
