@@ -1,6 +1,7 @@
 import ./crew { Submission, Try }
 import ./failures { Failure }
 import ./helpers { first_job, txn }
+import ./jobs { Answer, JobId }
 import ./ledger { Ledger }
 import ./network { Conditions }
 import ./protocol { Grant }
@@ -91,12 +92,16 @@ test "the figures count each kind of transaction" {
   ]
 }
 
-test "the counts add up only the committed changes" {
+fn one_material() -> Setup {
   conditions = Conditions { hop: 1ms, replication: 1ms }
   workload = Workload { stock: [10], jobs: [] }
-  setup = Setup { seed: 1, shards: 1, replicas: 1, conditions, workload }
+  Setup { seed: 1, shards: 1, replicas: 1, conditions, workload }
+}
+
+test "the counts add up only the committed changes" {
+  setup = one_material()
   run = eventful()
-  labels = Labels { workload, history: run.history }
+  labels = Labels { workload: setup.workload, history: run.history }
   expect counts(setup, run, labels).lines()[1].words().list().join(" ") == "shelves 10 -4 6"
 }
 
@@ -108,17 +113,54 @@ fn struck_at(times: [Duration], duration: Duration) -> Run {
 }
 
 test "only failures that could have held a run up make the comparison uneven" {
-  conditions = Conditions { hop: 1ms, replication: 1ms }
-  workload = Workload { stock: [10], jobs: [] }
-  setup = Setup { seed: 1, shards: 1, replicas: 1, conditions, workload }
   (first, second) = (each(0, 2, 3), each(0, 2, 3))
   leaning = struck_at(List.filled(first, 1ms) + List.filled(each(0, 1), 6ms), 5ms)
   waiting = struck_at(List.filled(second, 2ms) + List.filled(each(0, 1), 9ms), each(3ms, 5ms, 8ms))
-  lines = write(setup, leaning, waiting).lines()
+  lines = write(one_material(), leaning, waiting).lines()
   at = lines.find_where(line => line.starts_with("Time ")) else panic("every report has that line")
   if first == second {
     expect lines[at + 1] == ""
   } else {
     expect lines[at + 1].contains("leaning run met {first} failures and the waiting run {second},")
   }
+}
+
+// A run of this length, in which further jobs got these answers.
+fn ended_with(answers: [Answer], duration: Duration) -> Run {
+  var run = Run { ..eventful(), duration }
+  for at, answer in answers {
+    run.history.note_finished(JobId { crew: 0, at }, answer, duration)
+  }
+
+  run
+}
+
+// The lines that come between the verdict and the next section.
+fn warnings(leaning: Run, waiting: Run) -> List<Text> {
+  report = write(one_material(), leaning, waiting)
+  verdict = report.split_text("\n\n").first_where(part => part.starts_with("Time "))
+  (verdict else panic("every report has one")).lines()[1..].map(line => "{line}")
+}
+
+type FewAnswers = List<Answer> where it.size <= 5
+
+test "any verdict has a warning just if the runs saw different numbers of jobs through" (
+  first: FewAnswers,
+  second: FewAnswers,
+) {
+  leaning = first.size - first.count(answer => answer is :done | :out_of_stock)
+  waiting = second.size - second.count(answer => answer is :done | :out_of_stock)
+  jobs = if leaning == 1 { "1 job" } else { "{leaning} jobs" }
+  line =
+    "The leaning run gave up or skipped {jobs} and the waiting run {waiting}, which skews this."
+  expect warnings(ended_with(first, 5ms), ended_with(second, each(3ms, 5ms, 8ms)))
+    == List.filled(if leaning == waiting { 0 } else { 1 }, line)
+}
+
+test "a warning's large numbers have commas" {
+  leaning = ended_with(List.filled(1200, Answer.given_up), 5ms)
+  waiting = ended_with(List.filled(1000, Answer.skipped(first_job(1))), 5ms)
+  expect warnings(leaning, waiting) == [
+    "The leaning run gave up or skipped 1,200 jobs and the waiting run 1,000, which skews this.",
+  ]
 }
