@@ -36,6 +36,8 @@ None.
   comes doesn't happen. The two runs follow one plan, but it may hit different shards, and the report
   says if they met different numbers of failures before their jobs were done. Its table counts later
   ones too.
+- The warning that the runs did different work goes by their totals of jobs given up or skipped. Equal
+  totals give none, even if the jobs differ, and a job that's late or out of stock isn't counted.
 - A `fail` line isn't used up if its moment comes while that leader is still failed. It strikes the
   next time that a working leader of that shard does the same for that job, if one does.
 - If one step of a leader sets off several failures, only one strikes, and the rest go on waiting. A

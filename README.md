@@ -64,6 +64,9 @@ with the square of how many transactions wait in one line: 4,000 take about 5 se
 - A late job counts as done, for the counts and for the jobs after it, and the report's last row is
   `jobs done late`. An answer at the deadline's very moment is in time.
 
+If the two runs gave up or skipped different numbers of jobs in all, a line straight after the time
+saved or lost says so, since a run can end sooner by doing less.
+
 The report and the trace use the file's names, and `cafe.2` is that job's second try.
 `--answers leaning` or `--answers waiting` still audits both runs, but prints just this for that one:
 

@@ -16,7 +16,9 @@ pub fn write(setup: Setup, leaning: Run, waiting: Run) -> Text {
   sections: List<Text> = [
     heading(setup),
     comparison(leaning, waiting, setup.workload),
-    time_saved(leaning.duration, waiting.duration) + fairness(leaning, waiting),
+    time_saved(leaning.duration, waiting.duration)
+      + uneven_work(leaning, waiting)
+      + uneven_failures(leaning, waiting),
     chains(leaning.history, labels),
     strikes(leaning.history.strikes),
     cascades(dependencies.cascades(leaning.history), labels),
@@ -110,8 +112,20 @@ fn time_saved(leaning: Duration, waiting: Duration) -> Text {
   "{label}: {milliseconds(difference)}, or {percent.to_fixed(1)}% of the time with waiting.\n"
 }
 
+// A run can end sooner by doing less.
+fn uneven_work(leaning: Run, waiting: Run) -> Text {
+  (first, second) = (given_up_or_skipped(leaning), given_up_or_skipped(waiting))
+  if first == second { return "" }
+  "The leaning run gave up or skipped {first.with_noun("job", "jobs")} "
+    + "and the waiting run {second.with_commas()}, which skews this.\n"
+}
+
+fn given_up_or_skipped(run: Run) -> Int {
+  run.history.endings.count(ending => ending.answer is :given_up | :skipped(_))
+}
+
 // A planned failure doesn't happen if its moment never comes.
-fn fairness(leaning: Run, waiting: Run) -> Text {
+fn uneven_failures(leaning: Run, waiting: Run) -> Text {
   (first, second) = (timely_strikes(leaning), timely_strikes(waiting))
   if first == second { return "" }
   "Before the jobs were done, the leaning run met {first.with_noun("failure", "failures")} "
