@@ -706,3 +706,25 @@ test "runs that gave up or skipped as many jobs get no warning" with scenarios {
     expect run_day(text) == answered(expected)
   })
 }
+
+test "a fail line strikes the leader, and not the one that it took over from" with scenarios {
+  with_tool(() => {
+    // Replica 0 is back from being cut off just as `last` asks for its lock, and grants it too.
+    var text = "material oak 100\nmaterial glue 100\n", done = ""
+    for n in 0..22 {
+      text.add("job j{n} ann: oak -1\n")
+      done.add("j{n}: done\n")
+    }
+
+    text.add("job last ann: glue -1\nfail j0 oak prepare cut-off\nfail last glue grant crash\n")
+    traced = rows(run_day(text, "--shards 1 --seed 6 --trace leaning"))
+    expect traced.has("751.765 ms shard 0 replica 0 grants last.1 its lock")
+    expect traced.filter(line => line.contains("FAILURE")) == [
+      "1.469 ms FAILURE: shard 0 replica 0 was cut off just after preparing, before replication",
+      "751.765 ms FAILURE: shard 0 replica 2 crashed just after granting a lock",
+    ]
+
+    expect run_day("{text}deadline last 50ms\n", "--shards 1 --seed 6 --answers leaning")
+      == answered("{done}last: given up\noak = 78\nglue = 100")
+  })
+}
