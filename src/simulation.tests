@@ -269,6 +269,80 @@ test "a staged failure spares a leader that's still cut off, and waits for the n
   expect result.has_counts([98, 98])
 }
 
+// A storm in which leaders are mostly cut off, and so come back believing that they lead. Some
+// failure is nearly always waiting for them.
+fn restless(seed: Int) -> Setup {
+  var setup = stormy(seed, none), rng = random.stream(seed, 1)
+  setup.failures = failures.plan(rng.below(30), setup.workload.job_count(), none, rng.next())
+  for edit failure in setup.failures {
+    if rng.chance(0.7) { failure.kind = :cut_off }
+  }
+
+  for crew, jobs in setup.workload.jobs {
+    for at, job in jobs {
+      if rng.chance(0.5) { continue }
+      kind: Kind = if rng.chance(0.7) { :cut_off } else { :crash }
+      material = job.changes.keys()[0]
+      setup.staged.push(Staged { job: JobId { crew, at }, material, trigger: :grant, kind })
+    }
+  }
+
+  setup
+}
+
+test "failures strike only a shard's newest leader, and wait for it" (seed: Int, mode: Mode) {
+  set_time_limit(120s)
+  setup = restless(seed)
+  var leaders = List.filled(setup.shards, (Size(1), Size(0)))  // each shard's term and replica
+  var failed = Set<Node>(), misplaced = List<Node>(), due = List<(Duration, Node)>()
+  var waiting = Set.of(setup.staged.map(line => (line.job, shard_of(line.material, setup.shards))))
+  result = watch(setup, mode, (time, sighting, history) => match sighting {
+    :replica(node, :elected(term)) => if term > leaders[node.shard].0 {
+      leaders[node.shard] = (term, node.peer)
+    }
+    :replica(node, :granted(id)) => if leaders[node.shard].1 == node.peer and not failed.has(node) {
+      if waiting.swap_remove((history.starts[id].which.job, node.shard)) { due.push((time, node)) }
+    }
+    :strike(node, _) => {
+      failed.add(node)
+      if leaders[node.shard].1 != node.peer { misplaced.push(node) }
+    }
+    :recovery(node) => _ = failed.swap_remove(node)
+    else => {}
+  })
+
+  expect misplaced == []
+  struck = result.history.strikes.map(strike => (strike.time, strike.node))
+  expect due.filter(moment => not struck.has(moment)) == []
+}
+
+// Has a replica do this, whatever its own state.
+fn World.act_out(edit self, peer: Size, event: Event) {
+  output = replica.Output { messages: [], replication: [], events: [event] }
+  @step_replica(Node { shard: 0, peer }, _ => output)
+}
+
+test "a replaced leader uses up no failure, until it takes over again" {
+  var setup = one_job_each([take_from_both(1)])
+  if each(true, false) {
+    setup.staged = [Staged { job: first_job(0), material: 0, trigger: :grant, kind: :cut_off }]
+  } else {
+    setup.failures = [Failure { after_jobs: 0, trigger: :grant, kind: :cut_off, ticks: 30 }]
+  }
+
+  var world = World(setup, :leaning)
+  world.keep_busy(0)
+  world.act_out(2, :elected(3))
+  world.act_out(1, :elected(2))  // Its followers' word was late, so it's replaced already.
+  for peer in 0..=1 { world.act_out(peer, :granted(txn(0))) }
+  expect world.history.strikes == []
+
+  leader: Size = each(0, 2)
+  if leader == 0 { world.act_out(0, :elected(4)) }
+  world.act_out(leader, :granted(txn(0)))
+  expect world.history.strikes.map(strike => strike.node.peer) == [leader]
+}
+
 fn Run.ending_of(self, job: JobId) -> Ending {
   @history.endings.first_where(ending => ending.job == job) else panic("every job has one")
 }
