@@ -18,6 +18,7 @@ None.
 10. No try of a job begins after its deadline.
 11. A job that's given up leaves no lock behind to stop other jobs from finishing.
 12. A job is shown as late just if it was done after its deadline.
+13. No failure strikes a leader that has been replaced.
 
 ## Other rules that a user would notice
 - Only leaders fail. Crews never do, and a replica's disk is never lost.
@@ -40,6 +41,8 @@ None.
   totals give none, even if the jobs differ, and a job that's late or out of stock isn't counted.
 - A `fail` line isn't used up if its moment comes while that leader is still failed. It strikes the
   next time that a working leader of that shard does the same for that job, if one does.
+- A leader is replaced once another replica takes over in a later term. What it does from then on uses
+  up no failure, staged or drawn, unless it takes over again in a still later term.
 - If one step of a leader sets off several failures, only one strikes, and the rest go on waiting. A
   `fail` line goes before a drawn failure, an earlier moment before a later one, and then file order.
 - `--fail-at abort` and `--fail-at election` need an earlier failure, so every other failure is then

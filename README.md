@@ -52,8 +52,8 @@ with the square of how many transactions wait in one line: 4,000 take about 5 se
   if they were all done, and is otherwise skipped. A skipped job has no wait.
 - `fail JOB MATERIAL MOMENT KIND` fails the leader of that material's shard for 30 ticks, just after it
   first does `grant`, `prepare`, `vote` or `commit` for any try of that job. KIND is `crash` or
-  `cut-off`. A line strikes at most once a run, and never a leader that's still failed. No other
-  failures are drawn unless you give `--failures`.
+  `cut-off`. A line strikes at most once a run, and never a leader that's still failed or has been
+  replaced. No other failures are drawn unless you give `--failures`.
 - `deadline JOB TIME` limits that job's wait, in both runs. TIME is written as for `--hop`, from 1us to
   1m, and a job has at most one. If the job has no answer when the time is up, its crew lets go of its
   locks and goes on to the next. Its answer is `given up`, those after it are skipped, and the report
@@ -197,6 +197,7 @@ most of that shard's replicas. A run doesn't end while any shard's leader still 
   that nothing is submitted after its deadline.
 - That a shard's replicas agree on one log, and that a leader's records add up to its own ledger.
 - That a replica passes on its leader's messages, and that locks are granted in turn.
-- The simulator's failures, staged or drawn, the audit itself and the report's figures.
+- The simulator's failures, staged or drawn, and that none strikes a leader that has been replaced.
+- The audit itself, and the report's figures and warnings.
 - Reading a day, and listing its answers. Generated days are compared with a plain model.
 - That a job is shown and counted as late just if it was done after its deadline.

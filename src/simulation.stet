@@ -8,6 +8,7 @@ import ./leader { Mode }
 import ./ledger { Ledger }
 import ./network { Conditions, Network }
 import ./protocol { Event, Message }
+import ./raft { Peer, Term }
 import ./replica { Replica, Replication, Seat }
 import ./transactions { Material, Shard, TxnId, shard_of }
 import ./workload { Workload }
@@ -50,6 +51,9 @@ type Happening =
   | replica_tick(Node)
   | recovery(Node)
 
+// A replica's time as its shard's leader. Every shard starts as if it had elected replica 0.
+type Reign { peer: Peer = 0, term: Term = 1 }
+
 type World {
   tick: Duration,
   network: Network<Happening>,
@@ -57,6 +61,7 @@ type World {
   followers: Map<JobId, Set<Size>>,  // the crews that have a job after each one
   resting: Set<Size> = Set(),  // the crews whose ticks have stopped, since they have no job in hand
   shards: List<List<Replica>>,
+  reigns: List<Reign>,      // each shard's newest
   failures: List<Failure>,  // those still to come
   stage: Stage,
   outages: Map<Node, Kind> = Map(),
@@ -120,6 +125,7 @@ fn World.new(setup: Setup, mode: Mode) -> World {
     crews,
     followers: followers_in(setup.workload),
     shards,
+    reigns: List.filled(setup.shards, Reign {}),
     failures: setup.failures,
     stage: Stage(setup.staged, setup.shards),
   }
@@ -251,11 +257,16 @@ fn World.step_replica(edit self, node: Node, act: fn(edit Replica) -> replica.Ou
     @network.send(:replication, :replication(node.shard, message))
   }
 
-  if output.events.is_empty() or @outages.has(node) { return }
+  if output.events.is_empty() or not @is_working_leader(node) { return }
   staged = @stage.take_triggered(node.shard, output.events, id => @history.starts[id].which.job)
   failure =
     staged else failures.take_triggered(edit @failures, @jobs_done, output.events) else return
   @strike(node, failure)
+}
+
+// A replica that has been replaced goes on acting as leader until it hears of that.
+fn World.is_working_leader(self, node: Node) -> Bool {
+  @reigns[node.shard].peer == node.peer and not @outages.has(node)
 }
 
 fn World.strike(edit self, node: Node, failure: Failure) {
@@ -283,7 +294,12 @@ fn World.observe(edit self, node: Node, event: Event) {
     @history.note_stored(id, node.shard)
   }
 
-  if event is :elected(term) { @history.note_elected(node.shard, term) }
+  if event is :elected(term) {
+    @history.note_elected(node.shard, term)
+
+    // A late message can make a replica take over in a term that has already ended.
+    if term > @reigns[node.shard].term { @reigns[node.shard] = Reign { peer: node.peer, term } }
+  }
 
   // If word that jobs were given up was lost, their locks are let go one by one, which is progress.
   if event is :granted(id) and not @given_up.is_empty() {
