@@ -728,3 +728,16 @@ test "a fail line strikes the leader, and not the one that it took over from" wi
       == answered("{done}last: given up\noak = 78\nglue = 100")
   })
 }
+
+test "a trace shows where a cascade began, though the leader that refused it failed"
+    with scenarios {
+  with_tool(() => {
+    traced = rows(run_command("--seed 3 --trace leaning"))
+    expect traced.any(line => line.starts_with("T3.33 took 8 with it"))
+    expect traced.filter(line => line.contains("aborts T3.33") or line.contains("T3.33 aborted"))
+      == [
+        "1,745.863 ms shard 2 replica 2 aborts T3.33, whose lock was lost",
+        "1,751.392 ms crew 3 hears that T3.33 aborted",
+      ]
+  })
+}
