@@ -3,6 +3,8 @@ import ./failures { Trigger }
 import ./helpers { first_job, txn }
 import ./history { Ending }
 import ./jobs { Job }
+import ./labels { Labels }
+import ./timeline
 import ./transactions { Changes }
 import ./workload { Firm }
 
@@ -341,6 +343,50 @@ test "a replaced leader uses up no failure, until it takes over again" {
   if leader == 0 { world.act_out(0, :elected(4)) }
   world.act_out(leader, :granted(txn(0)))
   expect world.history.strikes.map(strike => strike.node.peer) == [leader]
+}
+
+fn trace_of(setup: Setup, mode: Mode) -> List<Text> {
+  var lines = List<Text>()
+  _ = watch(setup, mode, (time, sighting, history) => {
+    labels = Labels { workload: setup.workload, history }
+    if timeline.line(time, sighting, labels) is some(line) { lines.push(line) }
+  })
+
+  lines
+}
+
+test "a trace shows each abort, with a true reason, before anyone acts on it" (
+  seed: Int,
+  mode: Mode,
+) {
+  set_time_limit(120s)
+  var aborted_on = Map<Text, Set<Text>>(), leaned = Set<(Text, Text)>(), voted = Set<(Text, Text)>()
+  var has_lost_leader = Set<Text>()
+  for line in trace_of(restless(seed), mode) {
+    words = line.words().map(word => word.trim_chars(ascii_set(",()")))
+    match words[2..] {
+      ["shard", shard, _, _, "takes", "over", ..] => has_lost_leader.add(shard)
+      ["shard", shard, _, _, "votes", "yes", "for", id] => voted.add((shard, id))
+      ["crew", _, "submits", id, ..] => for word in words[6..] { leaned.add((id, word)) }
+      ["crew", _, "hears", "that", id, "aborted"] => expect aborted_on.has(id)
+      ["shard", shard, _, _, "aborts", id, ..] => {
+        match words[8..] {
+          ["which", "leaned", "on", writer] =>
+            expect leaned.has((id, writer)) and aborted_on.has(writer)
+          ["as", "another", "shard", "did"] =>
+            expect aborted_on.get(id) is some(shards) and shards.any(other => other != shard)
+          ["whose", "lock", "was", "lost"] => {
+            expect has_lost_leader.has(shard) or aborted_on.has(id)
+            expect not voted.has((shard, id))
+          }
+          else => panic("an unknown reason: {line}")
+        }
+
+        aborted_on.get_or_insert(id, Set()).add(shard)
+      }
+      else => {}
+    }
+  }
 }
 
 fn Run.ending_of(self, job: JobId) -> Ending {
