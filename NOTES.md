@@ -19,6 +19,7 @@ None.
 11. A job that's given up leaves no lock behind to stop other jobs from finishing.
 12. A job is shown as late just if it was done after its deadline.
 13. No failure strikes a leader that has been replaced.
+14. A trace shows every abort before a crew hears of it.
 
 ## Other rules that a user would notice
 - Only leaders fail. Crews never do, and a replica's disk is never lost.
@@ -49,6 +50,8 @@ None.
   at `prepare`.
 - A part is refused if what it read is no longer current, as when late copies of an aborted
   transaction's messages win it a lock again. A trace shows that as a lock that was lost.
+- A refusal that a new leader finds to be durable is traced as that leader's abort, just after it takes
+  over, even if the old leader had shown it too. It's no moment for `--fail-at abort`.
 - A transaction that both lost its leader and read from an aborted one counts as part of a cascade.
 - With one replica, a record is durable at once, so `--replication` only sets the length of a tick.
   Cutting that replica off does no harm, though it counts as a failure.

@@ -198,6 +198,7 @@ most of that shard's replicas. A run doesn't end while any shard's leader still 
 - That a shard's replicas agree on one log, and that a leader's records add up to its own ledger.
 - That a replica passes on its leader's messages, and that locks are granted in turn.
 - The simulator's failures, staged or drawn, and that none strikes a leader that has been replaced.
+- That a trace shows every abort, with a true reason, before a crew hears of it.
 - The audit itself, and the report's figures and warnings.
 - Reading a day, and listing its answers. Generated days are compared with a plain model.
 - That a job is shown and counted as late just if it was done after its deadline.

@@ -23,7 +23,8 @@ fn trigger_of(event: Event) -> Trigger? {
     :committed(_) => :commit
     :aborted(_, _) => :abort
     :elected(_) => :election
-    :stored(_, _) => none  // Followers do this too.
+    :stored(_, _) => none          // Followers do this too.
+    :inherited_refusal(_) => none  // This is part of taking over.
   }
 }
 
@@ -120,6 +121,7 @@ pub fn Stage.take_triggered(
 fn transaction_of(event: Event) -> TxnId? {
   match event {
     :granted(id) | :stored(id, _) | :voted(id) | :committed(id) | :aborted(id, _) => id
+    :inherited_refusal(id) => id
     :prepared(part) => part.id
     :elected(_) => none
   }

@@ -157,7 +157,8 @@ spec fn Leader.has_done(self, record: Record) -> Bool {
   match record {
     :prepare(part) => @ledger.is_pending(part.id) or @ledger.outcome(part.id) == :committed
     :commit(id) => @ledger.outcome(id) == :committed
-    :abort(id) => @ledger.outcome(id) == :aborted or @refusals.has(id)
+    :abort(id) => @ledger.outcome(id) == :aborted
+    :refuse(id) => @ledger.outcome(id) == :aborted or @refusals.has(id)
   }
 }
 
@@ -239,7 +240,7 @@ pub fn Leader.note_durable(edit self, record: Record, edit out: Effects) {
   // A refusal takes effect only now that it's durable, and undoes nothing that was prepared.
   claim every id: TxnId {
     if has_aborted(id, old @ledger, @ledger) {
-      record == :abort(id) and (old @refusals).has(id) and not (old @ledger).is_pending(id)
+      record == :refuse(id) and (old @refusals).has(id) and not (old @ledger).is_pending(id)
     }
   }
 
@@ -248,8 +249,8 @@ pub fn Leader.note_durable(edit self, record: Record, edit out: Effects) {
   @durable = proof_only(@durable + [record])
   match record {
     :prepare(part) => if edit @ballots.get(part.id) is some(ballot) { ballot.is_durable = true }
-    :abort(id) => if @refusals.get(id) is some(shards) { @undo(id, shards, :lock_lost, edit out) }
-    :commit(_) => {}
+    :refuse(id) => if @refusals.get(id) is some(shards) { @undo(id, shards, :lock_lost, edit out) }
+    :commit(_) | :abort(_) => {}
   }
 
   @advance(edit out)
@@ -439,7 +440,7 @@ fn Leader.refuse(edit self, id: TxnId, shards: [Shard], edit out: Effects) {
 
   @refusals[id] = shards
   @locks.release(id)
-  out.records.push(:abort(id))
+  out.records.push(:refuse(id))
 }
 
 // Aborts a transaction that's already certain never to commit. That needn't wait for replication.

@@ -84,9 +84,9 @@ test "an earlier leader's grant is refused, but nobody is told until that's dura
   var leader = Leader(0, term, :leaning, stocked())
   stale: ToShard = :prepare(Frozen.of(part(stocked(), 1, [(0, -3)], shards: [0, 1])), term - 1)
   leader.hear(:lock(Lock { id: txn(1), materials: [0] }))  // a late copy of the request
-  expect leader.hear(stale) == Effects { records: [:abort(txn(1))] }
+  expect leader.hear(stale) == Effects { records: [:refuse(txn(1))] }
   expect leader.hear(stale) == Effects {} and leader.hear(:yes(txn(1), 1)) == Effects {}
-  expect leader.replicate(:abort(txn(1))).messages
+  expect leader.replicate(:refuse(txn(1))).messages
     == [:to_shard(1, :decided(txn(1), :aborted)), reply(1, :aborted)]
 }
 
@@ -94,7 +94,7 @@ test "a vote for an unknown transaction gets it refused, unless it still holds i
   var leader = Leader(0, term, :leaning, stocked())
   leader.hear(:lock(Lock { id: txn(1), materials: [0] }))
   expect leader.hear(:yes(txn(1), 1)).records == []
-  expect leader.hear(:yes(txn(2), 1)).records == [:abort(txn(2))]
+  expect leader.hear(:yes(txn(2), 1)).records == [:refuse(txn(2))]
 }
 
 test "a new leader votes again for what it inherited, and answers repeats once it knows" {
@@ -122,8 +122,8 @@ test "what an earlier leader granted is refused in the usual way, even if it lea
   leader.hear(:decided(txn(1), :aborted))
   readings: List<Reading> = [Reading { material: 0, count: 7, writer: txn(1) }]
   doomed = Frozen.of(Part(txn(2), [0], readings, Map.of_pairs([(0, -4)])))
-  expect leader.hear(:prepare(doomed, term - 1)) == Effects { records: [:abort(txn(2))] }
-  expect leader.replicate(:abort(txn(2))).messages == [reply(2, :aborted)]
+  expect leader.hear(:prepare(doomed, term - 1)) == Effects { records: [:refuse(txn(2))] }
+  expect leader.replicate(:refuse(txn(2))).messages == [reply(2, :aborted)]
 }
 
 test "late copies of a lock and a prepare don't put a stale part on top of newer work" {
@@ -135,7 +135,7 @@ test "late copies of a lock and a prepare don't put a stale part on top of newer
   leader.run(2, [(0, -10)])
 
   leader.hear(request)
-  expect leader.hear(:prepare(stale, term)) == Effects { records: [:abort(txn(1))] }
+  expect leader.hear(:prepare(stale, term)) == Effects { records: [:refuse(txn(1))] }
   expect leader.ledger.reading(0) == Reading { material: 0, count: 0, writer: txn(2) }
 }
 
@@ -149,7 +149,7 @@ test "a refused or finished transaction keeps nobody waiting for a lock" {
     == [grant(2, Reading { material: 0, count: 10 })]
 
   leader.hear(:release(txn(2)))
-  leader.replicate(:abort(txn(1)))
+  leader.replicate(:refuse(txn(1)))
   expect leader.hear(request) == Effects {} and leader.is_idle()
 }
 

@@ -22,8 +22,9 @@ pub data Grant { id: TxnId, shard: Shard, term: Term, readings: List<Reading> }
 
 pub type Message = to_shard(Shard, ToShard) | to_crew(Size, ToCrew)
 
-// What a shard replicates. An abort's cascade isn't recorded, since each replica works it out.
-pub type Record = prepare(Frozen<Part>) | commit(TxnId) | abort(TxnId)
+// What a shard replicates. An abort's cascade isn't recorded, since each replica works it out. A
+// refusal is an abort that nobody is told of until it's durable.
+pub type Record = prepare(Frozen<Part>) | commit(TxnId) | abort(TxnId) | refuse(TxnId)
 
 // What a replica has just done. Only the simulator listens, and the protocol doesn't depend on it.
 pub type Event =
@@ -34,5 +35,6 @@ pub type Event =
   | committed(TxnId)
   | aborted(TxnId, Cause)
   | elected(Term)
+  | inherited_refusal(TxnId)  // It learned as it took over that an earlier leader's is durable.
 
 pub type Cause = lock_lost | leaned_on(TxnId) | other_shard

@@ -71,6 +71,7 @@ pub fn Replica.is_at_rest_with(self, leader: Replica) -> Bool {
 fn Replica.finish_step(edit self, take effects: Effects) -> Output {
   if not @raft.is_serving() { @leader = none }
 
+  first_applied = @applied
   loop {
     for record in take replace(edit effects.records, []) { @raft.propose(record) }
     if @applied == @raft.durable { break }
@@ -81,6 +82,11 @@ fn Replica.finish_step(edit self, take effects: Effects) -> Output {
   if @raft.is_serving() and @leader is none {
     @leader = Leader(@shard, @raft.term, @mode, @ledger)
     effects.events.push(:elected(@raft.term))
+
+    // The leader that logged one of these may have failed before it could announce it.
+    for entry in @raft.log[first_applied..@applied] {
+      if entry.record is some(:refuse(id)) { effects.events.push(:inherited_refusal(id)) }
+    }
   }
 
   Output { messages: effects.messages, replication: @raft.take_messages(), events: effects.events }
@@ -93,7 +99,7 @@ fn may_apply(ledger: Ledger, record: Record) -> Bool {
     :prepare(part) =>
       ledger.outcome(part.id) is none and not ledger.is_pending(part.id) and ledger.is_current(part)
     :commit(id) => ledger.may_commit(id)
-    :abort(id) => ledger.outcome(id) != :committed
+    :abort(id) | :refuse(id) => ledger.outcome(id) != :committed
   }
 }
 
@@ -113,7 +119,7 @@ fn Replica.apply(edit self, record: Record, edit effects: Effects) {
       effects.events.push(:stored(part.id, @applied))
     }
     :commit(id) => @ledger.commit(id)
-    :abort(id) => @ledger.abort(id)
+    :abort(id) | :refuse(id) => @ledger.abort(id)
   }
 
   if edit @leader is some(leader) { leader.note_durable(record, edit effects) }

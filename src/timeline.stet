@@ -31,7 +31,8 @@ fn action(event: Event, labels: Labels) -> Text {
     :stored(id, _) => "knows that {labels.txn(id)} is durable"
     :voted(id) => "votes yes for {labels.txn(id)}"
     :committed(id) => "commits {labels.txn(id)}"
-    :aborted(id, :lock_lost) => "aborts {labels.txn(id)}, whose lock was lost"
+    :aborted(id, :lock_lost) | :inherited_refusal(id) =>
+      "aborts {labels.txn(id)}, whose lock was lost"
     :aborted(id, :leaned_on(writer)) =>
       "aborts {labels.txn(id)}, which leaned on {labels.txn(writer)}"
     :aborted(id, :other_shard) => "aborts {labels.txn(id)}, as another shard did"
