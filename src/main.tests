@@ -741,3 +741,15 @@ test "a trace shows where a cascade began, though the leader that refused it fai
       ]
   })
 }
+
+test "a job on many shards is done, though many messages are lost" with scenarios {
+  set_time_limit(120s)
+  (count, options) = each((20, "--loss 40 --answers leaning"), (50, "--loss 45 --answers waiting"))
+  with_tool(() => {
+    names = List.filled_by(count, number => "m{number}")
+    text = names.map(name => "material {name} 100\n").join("")
+      + "job all ann: {names.map(name => "{name} -1").join(", ")}\n"
+    expect run_day(text, "--shards {count} {options}")
+      == answered("all: done\n{names.map(name => "{name} = 99").join("\n")}")
+  })
+}
