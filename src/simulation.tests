@@ -186,6 +186,26 @@ test "however many nodes there are, a run ends and passes if most messages arriv
   expect audit.check(setup.workload, result) succeeds
 }
 
+// It needs every one of their leaders to last from its grant until its part is durable.
+test "a lone job on up to 50 shards is done at up to 45% loss" (seed: Int, mode: Mode) {
+  set_time_limit(120s)
+  var rng = random.new(seed)
+  shards: Size = if rng.chance(0.5) { 50 } else { rng.between(1, 50) }
+  delays = [1us, 500us, 10ms, 1m]
+  conditions = Conditions {
+    hop: delays[rng.below(delays.size)],
+    replication: delays[rng.below(delays.size)],
+    loss: if rng.chance(0.5) { 45 } else { rng.between(0, 45) },
+    repeats: [0, 0, 20, 100][rng.below(4)],
+  }
+
+  changes: Changes = Map.of_pairs(List.filled_by(shards, material => (Size(material), -1)))
+  workload = Workload { stock: List.filled(shards, 100), jobs: [[Job { changes }]] }
+  result = run(Setup { seed, shards, replicas: rng.between(1, 7), conditions, workload }, mode)
+  expect audit.check(workload, result) succeeds
+  expect result.has_counts(List.filled(shards, 99))
+}
+
 test "a crew's waits add up to its whole day, retries included" (seed: Int, mode: Mode) {
   workload = Workload { stock: [5, 5], jobs: [List.filled(4, Job { changes: take_from_both(2) })] }
   crash = Failure { after_jobs: 1, trigger: :grant, kind: :crash, ticks: 30 }
