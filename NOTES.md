@@ -55,8 +55,10 @@ None.
 - A transaction that both lost its leader and read from an aborted one counts as part of a cascade.
 - With one replica, a record is durable at once, so `--replication` only sets the length of a tick.
   Cutting that replica off does no harm, though it counts as a failure.
-- Lost messages can also unseat a leader. That isn't listed as a failure, but the transactions that
-  it loses count as "aborted with a leader".
+- A replica stands for election after at least 4 ticks of silence, or more if `--loss` is over 5%: 8 at
+  20%, 15 at 45% and never more than 20. So a failed leader is replaced later on a lossy network.
+- Lost messages can still unseat a leader, though seldom unless most are lost. That isn't listed as a
+  failure, but the transactions that it loses count as "aborted with a leader".
 - `--loss` ends with the last job, so that the replicas can catch up before they're audited.
 - A run stalls if 10,000 ticks pass in which no job is finished, no leader is failed and no lock of a
   job that was given up gets its turn. It does so even if a deadline is still to come.

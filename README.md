@@ -25,6 +25,21 @@ options always give the same report. The exit code is 1 if the audit finds a bro
 wrong option or day, 3 if a run stalls, as it may when most messages are lost, and 101 if the output
 can't be written or a check inside a node fails.
 
+A job needs each of its shards to keep one leader from its lock until its part is durable. So the more
+messages are lost, the longer replicas wait for a heartbeat before they hold an election. A lone job on
+up to 50 shards finishes at up to 45% loss. Beyond that, this is where a lone job's stalls begin, with
+the default replicas and delays:
+
+| The job's shards | No seed stalled at | Some stalled at |
+|-:|-:|-:|
+| 1 | 85% loss | 90% |
+| 10 | 75% | 80% |
+| 20 | 70% | 75% |
+| 50 | 65% | 70% |
+| 200 | 60% | 65% |
+
+That's from 20 seeds each, or 8 on 200 shards.
+
 A run keeps its whole history in memory. 800,000 jobs take under a minute and 2.6 GB. Time also grows
 with the square of how many transactions wait in one line: 4,000 take about 5 seconds.
 
@@ -192,7 +207,7 @@ most of that shard's replicas. A run doesn't end while any shard's leader still 
 
 ### Only tested
 - That the protocol always passes that audit and finishes, under crashes, cut-off leaders, and lost,
-  late and repeated messages.
+  late and repeated messages. That includes a lone job on up to 50 shards at up to 45% loss.
 - That a job that's given up stops no other from finishing, even if a shard doesn't hear of it, and
   that nothing is submitted after its deadline.
 - That a shard's replicas agree on one log, and that a leader's records add up to its own ledger.

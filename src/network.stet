@@ -16,6 +16,22 @@ pub data Conditions {
 // A little more than the slowest round trip. Every timeout is a number of these.
 pub fn Conditions.tick(self) -> Duration { max(@replication * 5, @hop * 8) / 2 }
 
+const min_patience = 4
+const max_patience = 20  // The longest outages should still bring on an election.
+const false_alarm_chance = 0.00001
+
+// How many ticks of silence a replica bears before it may stand for election. A job on many shards
+// needs all their leaders to last, so it has to be rare for that many heartbeats to be lost in a
+// row.
+pub fn Conditions.patience(self) -> Size {
+  var ticks: Size = min_patience
+  while ticks < max_patience and (F64(@loss) / 100.0).powi(ticks) > false_alarm_chance {
+    ticks += 1
+  }
+
+  ticks
+}
+
 // Hops vary, and may overtake each other. Replication is a stream, and keeps its order.
 pub type Link = hop | replication
 

@@ -44,3 +44,8 @@ test "a timer that goes last waits for all else at its time, but for nothing lat
 
   expect network.now == 6ms and network.next() is none
 }
+
+test "replicas are more patient on a lossier network, up to a limit" {
+  (loss, ticks) = each((0, 4), (5, 4), (6, 5), (20, 8), (45, 15), (55, 20), (100, 20))
+  expect Conditions { hop: 1ms, replication: 1ms, loss }.patience() == ticks
+}

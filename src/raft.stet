@@ -30,11 +30,10 @@ type Progress {
 
 type Role = follower | candidate(votes: Set<Peer>) | leader(List<Progress>)
 
-const min_election_ticks = 4
-
 pub type Raft<R> {
   me: Peer,
   group_size: Size,
+  patience: Size,  // the fewest ticks without word of a leader before it stands for election
   rng: random.Rng,
 
   // These are on disk, and survive a crash.
@@ -69,10 +68,15 @@ pub type Raft<R> {
   }
 
 // A group starts as if it had elected replica 0.
-pub fn Raft.new<R: Copy + Owned>(me: Peer, group_size: Size, take rng: random.Rng) -> Raft<R> {
-  require me < group_size
+pub fn Raft.new<R: Copy + Owned>(
+  me: Peer,
+  group_size: Size,
+  patience: Size,
+  take rng: random.Rng,
+) -> Raft<R> {
+  require me < group_size and patience > 0
 
-  var raft = Raft<R> { me, group_size, rng }
+  var raft = Raft<R> { me, group_size, patience, rng }
   raft.postpone_election()
   if me == 0 {
     raft.role = :leader(List.filled(group_size, Progress { sent: 0 }))
@@ -157,7 +161,7 @@ fn Raft.send(edit self, to: Peer, take body: Body<R>) {
 // Elections
 
 fn Raft.postpone_election(edit self) {
-  @ticks_to_election = min_election_ticks + @rng.below(2 * @group_size)
+  @ticks_to_election = @patience + @rng.below(2 * @group_size)
 }
 
 fn Raft.stand_for_election(edit self) {

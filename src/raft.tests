@@ -2,7 +2,12 @@
 type Group { nodes: List<Raft<Int>>, in_flight: List<Message<Int>> = [] }
 
 fn Group.new(size: Size, seed: Int = 1) -> Group {
-  Group { nodes: List.filled_by(size, me => Raft<Int>.new(me, size, random.stream(seed, me))) }
+  Group {
+    nodes: List.filled_by(
+      size,
+      me => Raft<Int>.new(me, size, patience: 4, random.stream(seed, me)),
+    ),
+  }
 }
 
 fn Group.collect(edit self) {
@@ -66,7 +71,7 @@ test "a new leader keeps what was durable, and overwrites what the old one kept 
 
 // Replica 1 of three, which has two entries from term 1 that may not last.
 fn follower() -> Raft<Int> {
-  var node = Raft<Int>.new(1, 3, random.new(1))
+  var node = Raft<Int>.new(1, 3, patience: 4, random.new(1))
   entries: List<Entry<Int>> = [Entry { term: 1, record: 7 }, Entry { term: 1, record: 8 }]
   _ = node.answer(0, 1, :append(Batch { start: 0, previous_term: 0, entries, durable: 0 }))
   node

@@ -22,8 +22,14 @@ pub type Replica {
 
 pub data Seat { shard: Shard, peer: Peer, group_size: Size } where peer < group_size
 
-pub fn Replica.new(seat: Seat, mode: Mode, take ledger: Ledger, take rng: random.Rng) -> Replica {
-  log = Raft<Record>.new(seat.peer, seat.group_size, rng)
+pub fn Replica.new(
+  seat: Seat,
+  mode: Mode,
+  patience: Size,
+  take ledger: Ledger,
+  take rng: random.Rng,
+) -> Replica {
+  log = Raft<Record>.new(seat.peer, seat.group_size, patience, rng)
   leader: Leader? = if log.is_serving() { Leader(seat.shard, log.term, mode, ledger) } else { none }
   Replica { shard: seat.shard, mode, raft: log, ledger, leader }
 }

@@ -9,7 +9,7 @@ type Group { replicas: List<Replica>, in_flight: List<Replication> = [], sent: L
 fn Group.new(group_size: Size) -> Group {
   replicas = List.filled_by(group_size, peer => {
     seat = Seat { shard: 0, peer, group_size }
-    Replica(seat, :leaning, Ledger(Map.of_pairs([(0, 10)])), random.new(peer))
+    Replica(seat, :leaning, patience: 4, Ledger(Map.of_pairs([(0, 10)])), random.new(peer))
   })
 
   Group { replicas }

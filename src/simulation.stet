@@ -100,6 +100,7 @@ fn World.new(setup: Setup, mode: Mode) -> World {
   var seeds = random.new(setup.seed)
   var network = Network<Happening>.new(setup.conditions, random.new(seeds.next()))
   tick = setup.conditions.tick()
+  patience = setup.conditions.patience()
 
   var crews = List<Crew>()
   for number, jobs in setup.workload.jobs {
@@ -113,7 +114,7 @@ fn World.new(setup: Setup, mode: Mode) -> World {
     shards.push([])
     for peer in 0..setup.replicas {
       seat = Seat { shard, peer, group_size: setup.replicas }
-      shards[shard].push(Replica(seat, mode, ledger, random.new(seeds.next())))
+      shards[shard].push(Replica(seat, mode, patience, ledger, random.new(seeds.next())))
       phase = network.up_to(tick)
       network.schedule(phase, :replica_tick(Node { shard, peer }))
     }
