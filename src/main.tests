@@ -74,8 +74,9 @@ test "a run that breaks a rule is reported, with exit code 1" {
 }
 
 test "a finished run is reported, though idle shards keep holding elections" with scenarios {
+  loss = each(40, 80)
   with_tool(() => {
-    result = run_command("--crews 1 --jobs 1 --shards 40 --replicas 2 --loss 40 --failures 0")
+    result = run_command("--crews 1 --jobs 1 --shards 40 --replicas 2 --loss {loss} --failures 0")
     expect result.stderr == "" and result.exit_code == 0
   })
 }

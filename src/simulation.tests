@@ -160,6 +160,13 @@ test "the rules hold whenever leaders fail" (seed: Int, trigger: Trigger?, mode:
   expect result.ledgers.all(ledgers => ledgers.all(ledger => ledger.pending.is_empty()))
 }
 
+test "the rules hold when so much is lost that leaders are unseated" (seed: Int, mode: Mode) {
+  set_time_limit(120s)
+  var setup = stormy(seed, none)
+  setup.conditions.loss = 70
+  expect audit.check(setup.workload, run(setup, mode)) succeeds
+}
+
 test "each trigger brings a leader down" {
   trigger = each(Trigger.all)
   expect [1, 2, 3].any(seed => {
