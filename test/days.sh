@@ -2,11 +2,13 @@
 # Runs the built program, $PROGRAM, on days that are large in each way that a file can be.
 set -eu
 
-# Reads a day, and checks that its answers have this line.
+# Reads a day, and checks that its answers have this line. Any other arguments are options.
 expect() {
+  line=$1
+  shift
   cat > day.txt
-  timeout 60 "$PROGRAM" --day day.txt --answers leaning > out
-  grep -qxF "$1" out || { echo "no line '$1'"; exit 1; }
+  timeout 60 "$PROGRAM" --day day.txt --answers leaning "$@" > out
+  grep -qxF "$line" out || { echo "no line '$line' with '$*'"; exit 1; }
 }
 
 # Each job has a crew of its own, and is after the one before. The first starts with this much oak.
@@ -37,6 +39,18 @@ awk 'BEGIN {
   print ""
 }' | expect 'm9999 = 9998'
 
+# One job is on 50 shards, and nearly half of all messages are lost.
+for replicas in 1 2 3 5 31; do
+  for seed in 1 2 3 4; do
+    awk 'BEGIN {
+      for (n = 0; n < 50; n++) print "material m" n " 100"
+      printf "job all ann: m0 -1"
+      for (n = 1; n < 50; n++) printf ", m%d -1", n
+      print ""
+    }' | expect 'all: done' --shards 50 --loss 45 --replicas "$replicas" --seed "$seed"
+  done
+done
+
 # Every job brings a leader down.
 awk 'BEGIN {
   split("grant prepare vote commit", moments)
@@ -60,3 +74,4 @@ hurried 1us 1 | expect 'oak = 50000'
 hurried 1us 50000 | expect 'oak = 50000'
 hurried 10ms 100 | expect 'last: done'
 hurried 1m 8 | expect 'oak = 0'
+hurried 10ms 1 | expect 'j49999: done (late)'
