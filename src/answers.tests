@@ -3,9 +3,10 @@ import random
 import ./audit
 import ./day
 import ./failures
+import ./helpers { unpadded_lines }
 import ./leader { Mode }
-import ./network { Conditions }
 import ./report
+import ./setups
 import ./simulation { Setup }
 
 // Job n is "jn", and material n is "mn".
@@ -75,12 +76,7 @@ fn PlainDay.setup(self, edit rng: random.Rng) -> Setup {
     seed: rng.below(1000),
     shards: rng.between(1, 4),
     replicas: rng.between(1, 5),
-    conditions: Conditions {
-      hop: rng.between(100, 5000) * 1us,
-      replication: rng.between(1, 10) * 1ms,
-      loss: rng.below(3) * 10,
-      repeats: rng.below(3) * 20,
-    },
+    conditions: setups.poor_network(edit rng),
     workload: today.workload,
     failures: failures.plan(rng.below(3), @jobs.size, none, rng.next()),
     staged: today.staged,
@@ -89,7 +85,7 @@ fn PlainDay.setup(self, edit rng: random.Rng) -> Setup {
 
 fn PlainDay.simulated_answers(self, edit rng: random.Rng) -> List<Text> {
   setup = @setup(edit rng)
-  run = simulation.run(setup, Mode.all[rng.below(2)])
+  run = setups.run(setup, Mode.all[rng.below(2)])
   audit.check(setup.workload, run)
   write(setup.workload, run).lines().map(line => "{line}")
 }
@@ -191,6 +187,5 @@ test "a job is shown and counted as late just if it was done after its deadline"
   }
 
   printed = report.write(setup, runs[0], runs[1])
-  expect printed.lines().any(line => line.words().list().join(" ") == row)
-    == setup.workload.has_deadline()
+  expect unpadded_lines(printed).has(row) == setup.workload.has_deadline()
 }

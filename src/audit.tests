@@ -4,8 +4,12 @@ import ./helpers { first_job, txn }
 import ./history { Election, Reply }
 import ./jobs { Job }
 import ./ledger { Ledger }
-import ./network { Conditions }
+import ./setups
 import ./simulation { Setup }
+
+fn run_of(workload: Workload, shards: Size = 1) -> Run {
+  setups.run(Setup { seed: 1, shards, replicas: 3, conditions: setups.clear, workload }, :leaning)
+}
 
 // Two crews each take 4 of the same material, and the second leans on the first.
 fn two_jobs() -> Workload {
@@ -13,13 +17,10 @@ fn two_jobs() -> Workload {
   Workload { stock: [10], jobs: [[job], [job]] }
 }
 
-const conditions = Conditions { hop: 500us, replication: 10ms }
-
 data Sample { run: Run, first: TxnId, second: TxnId }
 
 fn sample() -> Sample {
-  setup = Setup { seed: 1, shards: 1, replicas: 3, conditions, workload: two_jobs() }
-  run = simulation.run(setup, :leaning)
+  run = run_of(two_jobs())
   ids = run.history.attempts.keys()
   Sample { run, first: ids[0], second: ids[1] }
 }
@@ -65,8 +66,7 @@ test "an early reply, though a later one was in time" {
 test "a reply before one of two parts was durable" {
   job = Job { changes: Map.of_pairs([(0, -1), (1, -1)]) }
   workload = Workload { stock: [1, 1], jobs: [[job]] }
-  var run =
-    simulation.run(Setup { seed: 1, shards: 2, replicas: 3, conditions, workload }, :leaning)
+  var run = run_of(workload, shards: 2)
   expect check(workload, run) succeeds
 
   id = run.history.attempts.keys()[0]
@@ -212,13 +212,8 @@ fn jobs_in_line() -> Workload {
   Workload { stock: [10], jobs }
 }
 
-fn run_in_line() -> Run {
-  setup = Setup { seed: 1, shards: 1, replicas: 3, conditions, workload: jobs_in_line() }
-  simulation.run(setup, :leaning)
-}
-
 test "a job that starts before the one that it's after is answered" {
-  var run = run_in_line()
+  var run = run_of(jobs_in_line())
   expect check(jobs_in_line(), run) succeeds
   run.history.starts[txn(1)].step = run.history.endings[0].step - 1
   expect check(jobs_in_line(), run) fails :started_early(txn(1))
@@ -228,8 +223,7 @@ test "a job that starts, though one that it's after was out of stock" {
   var workload = jobs_in_line()
   workload.jobs[2][0].after = [first_job(0)]
   workload.jobs[3][0].after = [first_job(1)]
-  var run =
-    simulation.run(Setup { seed: 1, shards: 1, replicas: 3, conditions, workload }, :leaning)
+  var run = run_of(workload)
   expect check(workload, run) succeeds
   run.history.starts[txn(2)].step = 1000
   workload.jobs[2][0].after.push(first_job(1))
@@ -237,7 +231,7 @@ test "a job that starts, though one that it's after was out of stock" {
 }
 
 test "a skip that comes too soon, or names the wrong job" {
-  var run = run_in_line()
+  var run = run_of(jobs_in_line())
   ending = run.history.endings[3]
   expect ending.answer == :skipped(first_job(2))
   run.history.endings[3] = each(
@@ -250,11 +244,11 @@ test "a skip that comes too soon, or names the wrong job" {
 test "a skip of a job whose earlier ones were all done" {
   var workload = jobs_in_line()
   workload.jobs[2][0].after.truncate(each(0, 1))
-  expect check(workload, run_in_line()) fails :wrong_skip(2)
+  expect check(workload, run_of(jobs_in_line())) fails :wrong_skip(2)
 }
 
 test "a job that's answered as skipped, though it committed" {
-  var run = run_in_line()
+  var run = run_of(jobs_in_line())
   run.history.endings[1].answer = :skipped(first_job(0))
   expect check(jobs_in_line(), run) fails :jobs_not_done_once(1)
 }
@@ -262,10 +256,6 @@ test "a job that's answered as skipped, though it committed" {
 // One job that takes 4. It has sent its part within 2 ms, and would be answered after about 21.
 fn hurried_job(stock: Int, deadline: Duration?) -> Workload {
   Workload { stock: [stock], jobs: [[Job { changes: Map.of_pairs([(0, -4)]), deadline }]] }
-}
-
-fn run_of(workload: Workload) -> Run {
-  simulation.run(Setup { seed: 1, shards: 1, replicas: 3, conditions, workload }, :leaning)
 }
 
 test "a job that's given up before its deadline, or has none" {

@@ -1,13 +1,10 @@
 import random
-import ./crew { Submission }
-import ./helpers { first_job, txn }
-import ./protocol { Grant }
+import ./helpers { first_job, submission_of, txn }
 import ./transactions { Reading }
 
 fn History.submit(edit self, crew: Size, leans_on: [Size] = []) {
   readings = leans_on.map(writer => Reading { material: writer, count: 0, writer: txn(writer) })
-  grant = Grant { id: txn(crew), shard: 0, term: 1, readings }
-  @note_submitted(Submission { id: txn(crew), job: 0, grants: [grant], changes: Map() })
+  @note_submitted(submission_of(crew, readings, Map()))
 }
 
 fn History.chain_of(self, crew: Size) -> List<Size> {

@@ -1,5 +1,6 @@
 // These tests run the real main on a simulated machine.
 import server/scenarios { CommandResult, run_command, write_file }
+import ./helpers { unpadded_lines }
 
 fn with_tool(scene: fn()) { scenarios.run(main, autostart: false, scene) }
 
@@ -110,10 +111,7 @@ fn run_day(text: Str, options: Str = "") -> CommandResult {
   run_command("--day day.txt {options}")
 }
 
-// The lines of the output, without their padding.
-fn rows(result: CommandResult) -> List<Text> {
-  result.stdout.lines().map(line => line.words().list().join(" "))
-}
+fn rows(result: CommandResult) -> List<Text> { unpadded_lines(result.stdout) }
 
 test "a day meets just its own failures, unless more are asked for" with scenarios {
   with_tool(() => {

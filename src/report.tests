@@ -1,10 +1,9 @@
-import ./crew { Submission, Try }
+import ./crew { Try }
 import ./failures { Failure }
-import ./helpers { first_job, txn }
+import ./helpers { first_job, submission_of, txn, unpadded_lines }
 import ./jobs { Answer, JobId }
 import ./ledger { Ledger }
 import ./network { Conditions }
-import ./protocol { Grant }
 import ./transactions { Changes, Outcome, Reading }
 import ./workload { Workload }
 
@@ -27,7 +26,7 @@ test mean {
 }
 
 test "long chains are counted in ranges" {
-  lines = histogram([1, 2, 2, 3, 11], 11).lines().map(line => line.words().list().join(" "))
+  lines = unpadded_lines(histogram([1, 2, 2, 3, 11], 11))
   expect lines[0] == "1-2 3 {"#".repeat(40)}" and lines[1] == "3-4 1 {"#".repeat(14)}"
   expect lines[2] == "5-6 0" and lines[5] == "11 1 {"#".repeat(14)}" and lines.size == 6
 }
@@ -51,10 +50,9 @@ test "the largest cascade comes first, and a long one is cut short" {
 fn History.add(edit self, crew: Size, amount: Int, outcome: Outcome, writer: TxnId? = none) {
   changes: Changes = if amount == 0 { Map() } else { Map.of_pairs([(0, amount)]) }
   reading = Reading { material: 0, count: 10, writer }
-  grant = Grant { id: txn(crew), shard: 0, term: 1, readings: [reading] }
   job = first_job(crew)
   @note_began(txn(crew), Try { job, number: 1 }, 1ms)
-  @note_submitted(Submission { id: txn(crew), job: 0, grants: [grant], changes })
+  @note_submitted(submission_of(crew, [reading], changes))
   @note_reply(txn(crew), outcome)
   if outcome == :committed {
     @note_finished(job, if amount == 0 { :out_of_stock } else { :done }, crew * 1ms)
@@ -102,7 +100,7 @@ test "the counts add up only the committed changes" {
   setup = one_material()
   run = eventful()
   labels = Labels { workload: setup.workload, history: run.history }
-  expect counts(setup, run, labels).lines()[1].words().list().join(" ") == "shelves 10 -4 6"
+  expect unpadded_lines(counts(setup, run, labels))[1] == "shelves 10 -4 6"
 }
 
 // A run of this length, in which leaders failed at these times.

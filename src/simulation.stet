@@ -73,11 +73,7 @@ type World {
   last_cleared_at: Duration = 0s,  // when a lock of one of those last reached the front of its line
 }
 
-pub fn run(setup: Setup, mode: Mode) -> Run {
-  watch(setup, mode, (_, _, _) => {})
-}
-
-// Like `run`, and passes on each sighting with its time, and the history so far.
+// Makes a whole run, and passes on each sighting with its time and the history so far.
 pub fn watch(setup: Setup, mode: Mode, show: fn(Duration, Sighting, History)) -> Run {
   var world = World(setup, mode)
   job_count = setup.workload.job_count()

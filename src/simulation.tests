@@ -4,11 +4,10 @@ import ./helpers { first_job, txn }
 import ./history { Ending }
 import ./jobs { Job }
 import ./labels { Labels }
+import ./setups { clear, poor_network, run }
 import ./timeline
 import ./transactions { Changes }
 import ./workload { Firm }
-
-const clear = Conditions { hop: 500us, replication: 10ms }
 
 // Two shards, with one material each, and one job for each crew.
 fn one_job_each(jobs: [Changes], stock: Int = 100) -> Setup {
@@ -134,13 +133,7 @@ test "a part counts as durable only once most of its shard's disks have it, whoe
 fn stormy(seed: Int, trigger: Trigger?) -> Setup {
   var rng = random.new(seed)
   firm = Firm { crews: rng.between(2, 6), jobs_per_crew: 8, materials: rng.between(1, 5), stock: 8 }
-  conditions = Conditions {
-    hop: rng.between(100, 5000) * 1us,
-    replication: rng.between(1, 10) * 1ms,
-    loss: rng.below(3) * 10,
-    repeats: rng.below(3) * 20,
-  }
-
+  conditions = poor_network(edit rng)
   workload = workload.generate(firm, rng.next())
   Setup {
     seed,
