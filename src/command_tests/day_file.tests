@@ -1,6 +1,6 @@
 // How a day's file is read, and when it's refused.
 import server/scenarios { run_command, write_file }
-import ../main { refusal, run_day, with_tool }
+import ../main { answered, refusal, run_day, with_tool }
 import ./samples { lone_cafe }
 
 test "a bad day is refused before anything runs" with scenarios {
@@ -38,5 +38,14 @@ test "a day that can't be read is refused" with scenarios {
       expect result.exit_code == 2 and result.stdout == ""
       expect result.stderr.starts_with("lean: --day: \"{path}\": ")
     }
+  })
+}
+
+test "any word is a name, whatever the spacing and the line endings" with scenarios {
+  with_tool(() => {
+    text = "  # Any word is a name.\r\nmaterial job 5\r\nmaterial Job 1\r\n"
+      + "\tjob after job:job -2,Job +1\r\njob job after after after : Job -3 , job -3\r\n"
+    expect run_day(text, "--answers waiting")
+      == answered("after: done\njob: out of stock (Job 2 of 3)\njob = 3\nJob = 2")
   })
 }

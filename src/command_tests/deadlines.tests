@@ -185,3 +185,22 @@ test "a day on which no deadline is met shows none as met" with scenarios {
     expect rows(run_day(rushed_day())).has("jobs done late 199 31")
   })
 }
+
+test "a job that finds too little stock is given up if its time runs out first" with scenarios {
+  with_tool(() => {
+    text = """
+      material shelves 3
+      job cafe ann: shelves -4
+      job bank ann: shelves -4
+      job kiosk bob after cafe: shelves -1
+      deadline cafe 10ms
+      """
+    expected = """
+      cafe: given up
+      bank: out of stock (shelves 3 of 4)
+      kiosk: skipped (after cafe)
+      shelves = 3
+      """
+    expect run_day(text, "--answers leaning") == answered(expected)
+  })
+}

@@ -66,3 +66,46 @@ test "a fail line strikes the leader, and not the one that it took over from" wi
       == answered("{done}last: given up\noak = 78\nglue = 100")
   })
 }
+
+test "a fail line goes before a drawn failure, which then waits for the next leader"
+    with scenarios {
+  with_tool(() => {
+    text = """
+      material oak 9
+      job bar ann: oak -2
+      fail bar oak grant crash
+      """
+    expected = """
+      1 crew did 1 job on 1 material, kept by 1 shard of 3 replicas (seed 8).
+
+                                   leaning     waiting
+      time for all jobs         574.119 ms  574.119 ms
+      mean wait                 574.119 ms  574.119 ms
+      longest wait              574.119 ms  574.119 ms
+      leader failures                    2           2
+      transactions                       2           2
+        leaned on another                0           0
+        committed a change               1           1
+        found too little stock           0           0
+        aborted with a leader            1           1
+        aborted in a cascade             0           0
+      jobs skipped                       0           0
+
+      Time saved: none.
+
+      Dependency chains: none.
+
+      Leader failures:
+        at 0.412 ms, shard 0 replica 0 crashed just after granting a lock
+        at 171.660 ms, shard 0 replica 2 was cut off just after granting a lock
+
+      Cascaded aborts: none.
+
+      Counts:  start  committed  final
+        oak        9         -2      7
+
+      Audit: both runs kept every rule.
+      """
+    expect run_day(text, "--shards 1 --failures 1 --fail-at grant --seed 8") == answered(expected)
+  })
+}
