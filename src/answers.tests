@@ -78,7 +78,7 @@ fn PlainDay.setup(self, edit rng: random.Rng) -> Setup {
     replicas: rng.between(1, 5),
     conditions: setups.poor_network(edit rng),
     workload: today.workload,
-    failures: failures.plan(rng.below(3), @jobs.size, none, rng.next()),
+    drawn: failures.plan(rng.below(3), @jobs.size, none, rng.next()),
     staged: today.staged,
   }
 }

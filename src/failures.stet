@@ -1,5 +1,5 @@
-// When and how leaders fail. A plan goes by the jobs done and not by the clock, so that a fast run
-// and a slow one can follow the same plan.
+// When and how leaders fail. Drawn failures go by the jobs that have finished and not by the clock,
+// so that a fast run and a slow one can follow the same plan.
 import random
 import ./jobs { JobId }
 import ./protocol { Event }
@@ -34,11 +34,14 @@ pub table Kind | description: Str {
   cut_off      | "was cut off"
 }
 
-pub data Failure { after_jobs: Size, trigger: Trigger, kind: Kind, ticks: Size }
+pub data Failure { trigger: Trigger, kind: Kind, ticks: Size }
 
 pub Failure is Shown {
   fn text(self) -> Text { "{@kind.description} {@trigger.description}" }
 }
+
+// A failure of whichever leader first reaches its moment, once this many jobs have finished.
+pub data Drawn { after_jobs: Size, failure: Failure }
 
 // The shortest outages end before an election, and the longest well after one.
 const min_outage_ticks = 2
@@ -46,20 +49,20 @@ const max_outage_ticks = 30
 
 // Spreads the failures evenly over the jobs, with random triggers unless one is given. A failure
 // that has to follow another is due together with the one before it.
-pub fn plan(count: Size, job_count: Size, only: Trigger?, seed: u64) -> List<Failure> {
-  var rng = random.new(seed), failures = List<Failure>()
+pub fn plan(count: Size, job_count: Size, only: Trigger?, seed: u64) -> List<Drawn> {
+  var rng = random.new(seed), failures = List<Drawn>()
   for number in 0..count {
     previous = failures.last()
-    may_follow = previous is some(failure) and not failure.trigger.follows_failure
+    may_follow = previous is some(drawn) and not drawn.failure.trigger.follows_failure
     trigger = pick_trigger(only, may_follow, edit rng)
     after_jobs = match previous {
-      some(failure) if trigger.follows_failure => failure.after_jobs
+      some(drawn) if trigger.follows_failure => drawn.after_jobs
       else => job_count * (number + 1) / (count + 1)
     }
 
     kind = Kind.all[rng.below(Kind.all.size)]
     ticks = rng.between(min_outage_ticks, max_outage_ticks)
-    failures.push(Failure { after_jobs, trigger, kind, ticks })
+    failures.push(Drawn { after_jobs, failure: Failure { trigger, kind, ticks } })
   }
 
   failures
@@ -71,48 +74,63 @@ fn pick_trigger(only: Trigger?, may_follow: Bool, edit rng: random.Rng) -> Trigg
   if possible.has(wanted) { wanted } else { :prepare }
 }
 
-// Removes and returns the first failure that's due and is set off by one of these events. The plan
-// is in order of `after_jobs`.
-pub fn take_triggered(edit plan: List<Failure>, jobs_done: Size, events: [Event]) -> Failure? {
-  for at in 0..plan.partition_point(failure => failure.after_jobs <= jobs_done) {
-    if events.any(event => trigger_of(event) == plan[at].trigger) { return plan.remove(at) }
-  }
-
-  none
-}
-
 // A failure of the leader that keeps this material, for when it reaches its moment with this job.
 pub data Staged { job: JobId, material: Material, trigger: Trigger, kind: Kind }
 
 const staged_outage_ticks = 30
 
-// The staged failures that are still to come. Those that wait for the same moment stay in order.
-pub type Stage { waiting: Map<(JobId, Shard, Trigger), Deque<Kind>> }
-
-pub fn Stage.new(staged: [Staged], shard_count: Size) -> Stage {
-  var stage = Stage { waiting: Map() }
-  for line in staged {
-    moment = (line.job, shard_of(line.material, shard_count), line.trigger)
-    stage.waiting.get_or_insert(moment, Deque()).push_back(line.kind)
-  }
-
-  stage
+// The failures that are still to come.
+pub type Schedule {
+  staged: Map<(JobId, Shard, Trigger), Deque<Failure>>,  // by their moment, and then in file order
+  drawn: List<Drawn>,                                    // in order of `after_jobs`
 }
 
-// Removes and returns the failure that's staged for the earliest of these events on this shard.
-pub fn Stage.take_triggered(
+pub fn Schedule.new(staged: [Staged], take drawn: List<Drawn>, shard_count: Size) -> Schedule {
+  var schedule = Schedule { staged: Map(), drawn }
+  for line in staged {
+    moment = (line.job, shard_of(line.material, shard_count), line.trigger)
+    failure = Failure { trigger: line.trigger, kind: line.kind, ticks: staged_outage_ticks }
+    schedule.staged.get_or_insert(moment, Deque()).push_back(failure)
+  }
+
+  schedule
+}
+
+// Removes and returns the one failure that strikes after a step in which this shard's leader did
+// these things. A staged failure goes before a drawn one, and any others go on waiting.
+pub fn Schedule.take_triggered(
+  edit self,
+  shard: Shard,
+  events: [Event],
+  jobs_finished: Size,
+  job_of: fn(TxnId) -> JobId,
+) -> Failure? {
+  @take_staged(shard, events, job_of) else @take_drawn(events, jobs_finished)
+}
+
+// The failure that's staged for the earliest of these events.
+fn Schedule.take_staged(
   edit self,
   shard: Shard,
   events: [Event],
   job_of: fn(TxnId) -> JobId,
 ) -> Failure? {
-  if @waiting.is_empty() { return none }
+  if @staged.is_empty() { return none }
   for event in events {
     trigger = trigger_of(event) else continue
     id = transaction_of(event) else continue
-    edit kinds = @waiting.get((job_of(id), shard, trigger)) else continue
-    kind = kinds.pop_front() else continue
-    return Failure { after_jobs: 0, trigger, kind, ticks: staged_outage_ticks }
+    edit waiting = @staged.get((job_of(id), shard, trigger)) else continue
+    if waiting.pop_front() is some(failure) { return failure }
+  }
+
+  none
+}
+
+// The first drawn failure that's due, and is set off by any of these events.
+fn Schedule.take_drawn(edit self, events: [Event], jobs_finished: Size) -> Failure? {
+  for at in 0..@drawn.partition_point(drawn => drawn.after_jobs <= jobs_finished) {
+    trigger = @drawn[at].failure.trigger
+    if events.any(event => trigger_of(event) == trigger) { return @drawn.remove(at).failure }
   }
 
   none

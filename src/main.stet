@@ -74,7 +74,7 @@ fn setup_for(options: Options) -> Setup {
     replicas: options.replicas,
     conditions: Conditions { hop, replication, loss, repeats },
     workload: today.workload,
-    failures: plan,
+    drawn: plan,
     staged: today.staged,
   }
 }

@@ -62,7 +62,7 @@ fn History.add(edit self, crew: Size, amount: Int, outcome: Outcome, writer: Txn
 // One failure brings down four transactions, and then three commit.
 fn eventful() -> Run {
   var history = History {}
-  failure = Failure { after_jobs: 0, trigger: :prepare, kind: :crash, ticks: 2 }
+  failure = Failure { trigger: :prepare, kind: :crash, ticks: 2 }
   history.strikes.push(Strike { time: 1ms, node: Node { shard: 0, peer: 0 }, failure })
   history.add(1, -1, :aborted)
   for crew in 2..=4 {

@@ -55,7 +55,7 @@ pub fn stormy(seed: Int, trigger: Trigger?) -> Setup {
     replicas: rng.between(1, 5),
     conditions,
     workload,
-    failures: failures.plan(rng.between(1, 8), workload.job_count(), trigger, rng.next()),
+    drawn: failures.plan(rng.between(1, 8), workload.job_count(), trigger, rng.next()),
   }
 }
 
@@ -63,9 +63,9 @@ pub fn stormy(seed: Int, trigger: Trigger?) -> Setup {
 // failure is nearly always waiting for them.
 pub fn restless(seed: Int) -> Setup {
   var setup = stormy(seed, none), rng = random.stream(seed, 1)
-  setup.failures = failures.plan(rng.below(30), setup.workload.job_count(), none, rng.next())
-  for edit failure in setup.failures {
-    if rng.chance(0.7) { failure.kind = :cut_off }
+  setup.drawn = failures.plan(rng.below(30), setup.workload.job_count(), none, rng.next())
+  for edit drawn in setup.drawn {
+    if rng.chance(0.7) { drawn.failure.kind = :cut_off }
   }
 
   for crew, jobs in setup.workload.jobs {

@@ -1,7 +1,7 @@
 // Runs the crews and the replicas on a simulated network, until every job is done.
 import random
 import ./crew { Crew }
-import ./failures { Failure, Kind, Stage, Staged }
+import ./failures { Drawn, Failure, Kind, Schedule, Staged }
 import ./history { History, Node, Strike }
 import ./jobs { Answer, JobId }
 import ./leader { Mode }
@@ -19,7 +19,7 @@ pub data Setup {
   replicas: Size,
   conditions: Conditions,
   workload: Workload,
-  failures: List<Failure> = [],
+  drawn: List<Drawn> = [],
   staged: List<Staged> = [],
 } where shards > 0 and replicas > 0
 
@@ -61,9 +61,8 @@ type World {
   followers: Map<JobId, Set<Size>>,  // the crews that have a job after each one
   resting: Set<Size> = Set(),  // the crews whose ticks have stopped, since they have no job in hand
   shards: List<List<Replica>>,
-  reigns: List<Reign>,      // each shard's newest
-  failures: List<Failure>,  // those still to come
-  stage: Stage,
+  reigns: List<Reign>,  // each shard's newest
+  schedule: Schedule,
   outages: Map<Node, Kind> = Map(),
   history: History = History {},
   sightings: List<Sighting> = [],  // from the current step
@@ -123,8 +122,7 @@ fn World.new(setup: Setup, mode: Mode) -> World {
     followers: followers_in(setup.workload),
     shards,
     reigns: List.filled(setup.shards, Reign {}),
-    failures: setup.failures,
-    stage: Stage(setup.staged, setup.shards),
+    schedule: Schedule(setup.staged, setup.drawn, setup.shards),
   }
 }
 
@@ -255,10 +253,11 @@ fn World.step_replica(edit self, node: Node, act: fn(edit Replica) -> replica.Ou
   }
 
   if output.events.is_empty() or not @is_working_leader(node) { return }
-  staged = @stage.take_triggered(node.shard, output.events, id => @history.starts[id].which.job)
-  failure =
-    staged else failures.take_triggered(edit @failures, @jobs_done, output.events) else return
-  @strike(node, failure)
+  failure = @schedule.take_triggered(node.shard, output.events, @jobs_done, id => {
+    @history.starts[id].which.job
+  })
+
+  if failure is some(due) { @strike(node, due) }
 }
 
 // A replica that has been replaced goes on acting as leader until it hears of that.

@@ -39,7 +39,7 @@ test "a crashed leader forgets that it led, loses some of what it sent, and is i
   node = Node { shard: 0, peer: 0 }
   sent: Happening = :message(:to_shard(1, :release(txn(9))), node)
   for _ in 0..40 { world.network.send(:hop, sent) }
-  world.strike(node, Failure { after_jobs: 0, trigger: :grant, kind: :crash, ticks: 30 })
+  world.strike(node, Failure { trigger: :grant, kind: :crash, ticks: 30 })
   expect not world.shards[0][0].is_leader()
 
   var network = copy world.network, survivors = 0
@@ -76,7 +76,8 @@ test "a replaced leader uses up no failure, until it takes over again" {
   if each(true, false) {
     setup.staged = [Staged { job: first_job(0), material: 0, trigger: :grant, kind: :cut_off }]
   } else {
-    setup.failures = [Failure { after_jobs: 0, trigger: :grant, kind: :cut_off, ticks: 30 }]
+    cut = Failure { trigger: :grant, kind: :cut_off, ticks: 30 }
+    setup.drawn = [Drawn { after_jobs: 0, failure: cut }]
   }
 
   var world = World(setup, :leaning)

@@ -1,6 +1,6 @@
 // Whole runs in which leaders fail, by drawn failures and by staged ones.
 import ../audit
-import ../failures { Failure, Kind, Staged, Trigger }
+import ../failures { Drawn, Failure, Kind, Staged, Trigger }
 import ../helpers { first_job, txn }
 import ../history { Node }
 import ../jobs { Job }
@@ -15,8 +15,8 @@ test "a lost prepare undoes the chain on it, while another shard's work carries 
   chain = List.filled(4, List.filled(1, Job { changes: take_from_both(2) }))
   elsewhere = Job { changes: Map.of_pairs([(2, -1)]) }
   workload = Workload { stock: [100, 100, 100], jobs: chain + [List.filled(20, elsewhere)] }
-  cut = Failure { after_jobs: 0, trigger: :grant, kind: :cut_off, ticks: 30 }
-  setup = Setup { seed: 1, shards: 3, replicas: 3, conditions: clear, workload, failures: [cut] }
+  cut = Drawn { after_jobs: 0, failure: Failure { trigger: :grant, kind: :cut_off, ticks: 30 } }
+  setup = Setup { seed: 1, shards: 3, replicas: 3, conditions: clear, workload, drawn: [cut] }
   result = run(setup, :leaning)
   expect result.history.strikes.map(strike => strike.node.shard) == [0]
 
@@ -47,10 +47,9 @@ test "the rules hold whenever leaders fail" (seed: Int, trigger: Trigger?, mode:
 
 test "a crew's waits add up to its whole day, retries included" (seed: Int, mode: Mode) {
   workload = Workload { stock: [5, 5], jobs: [List.filled(4, Job { changes: take_from_both(2) })] }
-  crash = Failure { after_jobs: 1, trigger: :grant, kind: :crash, ticks: 30 }
+  crash = Drawn { after_jobs: 1, failure: Failure { trigger: :grant, kind: :crash, ticks: 30 } }
   conditions = Conditions { ..clear, loss: 10 }
-  result =
-    run(Setup { seed, shards: 2, replicas: 3, conditions, workload, failures: [crash] }, mode)
+  result = run(Setup { seed, shards: 2, replicas: 3, conditions, workload, drawn: [crash] }, mode)
   waits = result.history.waits()
   expect waits.size == 4 and waits.sum(wait => wait.micros()) == result.duration.micros()
 }

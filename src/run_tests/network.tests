@@ -34,7 +34,7 @@ test "however many nodes there are, a run ends and passes if most messages arriv
     replicas: rng.between(1, 7),
     conditions: Conditions { ..clear, loss: rng.between(30, 45) },
     workload: workload.generate(firm, rng.next()),
-    failures: failures.plan(rng.below(4), 4, none, rng.next()),
+    drawn: failures.plan(rng.below(4), 4, none, rng.next()),
   }
 
   result = run(setup, Mode.all[rng.below(2)])
