@@ -48,6 +48,12 @@ pub data History {
   steps: Step = 0,
 }
 
+// How many jobs have their final answers, whatever those are.
+pub fn History.jobs_finished(self) -> Size { @endings.size }
+
+// The job that this transaction is a try of.
+pub fn History.job_of(self, id: TxnId) -> JobId { @starts[id].which.job }
+
 // For each job that started, the time from then until its crew heard its final answer.
 pub fn History.waits(self) -> List<Duration> {
   started = @start_times()

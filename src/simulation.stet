@@ -1,14 +1,14 @@
 // Runs the crews and the replicas on a simulated network, until every job is done.
 import random
 import ./crew { Crew }
-import ./failures { Drawn, Failure, Kind, Schedule, Staged }
+import ./failures { Drawn, Failure, Schedule, Staged }
 import ./history { History, Node, Strike }
 import ./jobs { Answer, JobId }
 import ./leader { Mode }
 import ./ledger { Ledger }
 import ./network { Conditions, Network }
+import ./outages { Outages }
 import ./protocol { Event, Message }
-import ./raft { Peer, Term }
 import ./replica { Replica, Replication, Seat }
 import ./transactions { Material, Shard, TxnId, shard_of }
 import ./workload { Workload }
@@ -51,9 +51,6 @@ type Happening =
   | replica_tick(Node)
   | recovery(Node)
 
-// A replica's time as its shard's leader. Every shard starts as if it had elected replica 0.
-type Reign { peer: Peer = 0, term: Term = 1 }
-
 type World {
   tick: Duration,
   network: Network<Happening>,
@@ -61,9 +58,7 @@ type World {
   followers: Map<JobId, Set<Size>>,  // the crews that have a job after each one
   resting: Set<Size> = Set(),  // the crews whose ticks have stopped, since they have no job in hand
   shards: List<List<Replica>>,
-  reigns: List<Reign>,  // each shard's newest
-  schedule: Schedule,
-  outages: Map<Node, Kind> = Map(),
+  outages: Outages,
   history: History = History {},
   sightings: List<Sighting> = [],  // from the current step
   jobs_done: Size = 0,
@@ -121,8 +116,7 @@ fn World.new(setup: Setup, mode: Mode) -> World {
     crews,
     followers: followers_in(setup.workload),
     shards,
-    reigns: List.filled(setup.shards, Reign {}),
-    schedule: Schedule(setup.staged, setup.drawn, setup.shards),
+    outages: Outages(Schedule(setup.staged, setup.drawn, setup.shards), setup.shards),
   }
 }
 
@@ -170,7 +164,8 @@ fn World.step(edit self) {
     }
     :replication(shard, message) => {
       node = Node { shard, peer: message.to }
-      if @is_cut_off(node) or @is_cut_off(Node { shard, peer: message.from }) { return }
+      from = Node { shard, peer: message.from }
+      if @outages.is_cut_off(node) or @outages.is_cut_off(from) { return }
       @step_replica(node, replica => replica.receive_replication(message))
     }
     :word(number, job, answer) => {
@@ -195,13 +190,11 @@ fn World.step(edit self) {
       @network.schedule(@tick, :replica_tick(node))
     }
     :recovery(node) => {
-      _ = @outages.swap_remove(node)
+      @outages.end(node)
       @sightings.push(:recovery(node))
     }
   }
 }
-
-fn World.is_cut_off(self, node: Node) -> Bool { @outages.get(node) == :cut_off }
 
 // Has the crew go on through its jobs, until it's at work, is held or has finished them all.
 fn World.keep_busy(edit self, number: Size) {
@@ -239,7 +232,7 @@ fn World.observe_crew(edit self, take event: crew.Event) {
 }
 
 fn World.step_replica(edit self, node: Node, act: fn(edit Replica) -> replica.Output) {
-  if @outages.get(node) == :crash { return }
+  if @outages.is_crashed(node) { return }
 
   output = act(edit @shards[node.shard][node.peer])
   for event in output.events { @observe(node, event) }
@@ -252,23 +245,13 @@ fn World.step_replica(edit self, node: Node, act: fn(edit Replica) -> replica.Ou
     @network.send(:replication, :replication(node.shard, message))
   }
 
-  if output.events.is_empty() or not @is_working_leader(node) { return }
-  failure = @schedule.take_triggered(node.shard, output.events, @jobs_done, id => {
-    @history.starts[id].which.job
-  })
-
-  if failure is some(due) { @strike(node, due) }
-}
-
-// A replica that has been replaced goes on acting as leader until it hears of that.
-fn World.is_working_leader(self, node: Node) -> Bool {
-  @reigns[node.shard].peer == node.peer and not @outages.has(node)
+  if @outages.follow_step(node, output.events, @history) is some(failure) { @strike(node, failure) }
 }
 
 fn World.strike(edit self, node: Node, failure: Failure) {
   @history.strikes.push(Strike { time: @network.now, node, failure })
   @sightings.push(:strike(node, failure))
-  @outages[node] = failure.kind
+  @outages.begin(node, failure.kind)
   @network.schedule(@tick * failure.ticks, :recovery(node))
   if failure.kind == :crash {
     @shards[node.shard][node.peer].crash()
@@ -290,12 +273,7 @@ fn World.observe(edit self, node: Node, event: Event) {
     @history.note_stored(id, node.shard)
   }
 
-  if event is :elected(term) {
-    @history.note_elected(node.shard, term)
-
-    // A late message can make a replica take over in a term that has already ended.
-    if term > @reigns[node.shard].term { @reigns[node.shard] = Reign { peer: node.peer, term } }
-  }
+  if event is :elected(term) { @history.note_elected(node.shard, term) }
 
   // If word that jobs were given up was lost, their locks are let go one by one, which is progress.
   if event is :granted(id) and not @given_up.is_empty() {

@@ -56,7 +56,7 @@ test "a crashed leader forgets that it led, loses some of what it sent, and is i
   })
 
   expect steps == 0
-  while not world.outages.is_empty() { world.step() }
+  while world.outages.is_crashed(node) { world.step() }
   world.step_replica(node, replica => {
     steps += 1
     replica.tick()
