@@ -2,6 +2,7 @@
 import ./crew { Submission, Try }
 import ./failures { Failure }
 import ./jobs { Answer, JobId }
+import ./protocol { Event }
 import ./raft { Peer, Term }
 import ./transactions { Outcome, Shard, TxnId }
 import ./workload { Workload }
@@ -39,6 +40,9 @@ pub data Node { shard: Shard, peer: Peer }
 // A planned failure that happened.
 pub data Strike { time: Duration, node: Node, failure: Failure }
 
+// Something that a person who is following the run would want to see.
+pub type Sighting = replica(Node, Event) | crew(crew.Event) | strike(Node, Failure) | recovery(Node)
+
 pub data History {
   attempts: Map<TxnId, Attempt> = Map(),  // in the order that they were submitted
   starts: Map<TxnId, Start> = Map(),
@@ -50,6 +54,9 @@ pub data History {
 
 // How many jobs have their final answers, whatever those are.
 pub fn History.jobs_finished(self) -> Size { @endings.size }
+
+// When the latest of those answers came.
+pub fn History.last_answer_at(self) -> Duration { @endings.last()?.time else 0s }
 
 // The job that this transaction is a try of.
 pub fn History.job_of(self, id: TxnId) -> JobId { @starts[id].which.job }

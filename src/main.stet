@@ -98,7 +98,7 @@ fn run(setup: Setup, mode: Mode, traced: Mode?) -> Run {
     labels = Labels { workload: setup.workload, history }
     if timeline.line(time, sighting, labels) is some(line) { Console.print(line) }
   }) catch stalled {
-    progress = "{stalled.jobs_done} of {setup.workload.job_count()} jobs done"
+    progress = "{stalled.jobs_finished} of {setup.workload.job_count()} jobs done"
     fail Problem { exit_code: 3, message: "the {mode.name} run stalled with {progress}" }
   }
 }

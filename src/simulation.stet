@@ -1,8 +1,8 @@
-// Runs the crews and the replicas on a simulated network, until every job is done.
+// Runs the crews and the replicas on a simulated network, until every job has its final answer.
 import random
 import ./crew { Crew }
 import ./failures { Drawn, Failure, Schedule, Staged }
-import ./history { History, Node, Strike }
+import ./history { History, Node, Sighting, Strike }
 import ./jobs { Answer, JobId }
 import ./leader { Mode }
 import ./ledger { Ledger }
@@ -10,6 +10,7 @@ import ./network { Conditions, Network }
 import ./outages { Outages }
 import ./protocol { Event, Message }
 import ./replica { Replica, Replication, Seat }
+import ./stalls { Stalled, Watchdog }
 import ./transactions { Material, Shard, TxnId, shard_of }
 import ./workload { Workload }
 
@@ -26,21 +27,13 @@ pub data Setup {
 pub data Run {
   mode: Mode,
   history: History,
-  duration: Duration,           // until the last crew heard its last reply
+  duration: Duration,           // until the last job had its final answer
   ledgers: List<List<Ledger>>,  // by shard, and then by replica
 }
 
 pub fn Run.final_count(self, material: Material) -> Int {
   @ledgers[shard_of(material, @ledgers.size)][0].count(material)
 }
-
-// No job was finished for so long that the run was given up.
-pub data Stalled { jobs_done: Size }
-
-// Something that a person who is following the run would want to see.
-pub type Sighting = replica(Node, Event) | crew(crew.Event) | strike(Node, Failure) | recovery(Node)
-
-const stall_ticks = 10_000
 
 type Happening =
   | message(Message, from: Node?)  // A crew isn't a Node.
@@ -51,6 +44,7 @@ type Happening =
   | replica_tick(Node)
   | recovery(Node)
 
+// Carries messages and timers between the nodes, and records what they do.
 type World {
   tick: Duration,
   network: Network<Happening>,
@@ -61,29 +55,32 @@ type World {
   outages: Outages,
   history: History = History {},
   sightings: List<Sighting> = [],  // from the current step
-  jobs_done: Size = 0,
-  last_job_at: Duration = 0s,
-  given_up: Set<JobId> = Set(),
-  last_cleared_at: Duration = 0s,  // when a lock of one of those last reached the front of its line
 }
 
 // Makes a whole run, and passes on each sighting with its time and the history so far.
 pub fn watch(setup: Setup, mode: Mode, show: fn(Duration, Sighting, History)) -> Run {
   var world = World(setup, mode)
+  var watchdog = Watchdog(world.tick)
   job_count = setup.workload.job_count()
-  while world.jobs_done < job_count or not world.is_at_rest() {
-    if world.is_stalled() { fail Stalled { jobs_done: world.jobs_done } }
+  while world.history.jobs_finished() < job_count or not world.is_at_rest() {
+    jobs_finished = world.history.jobs_finished()
+    if watchdog.is_stalled(world.network.now) { fail Stalled { jobs_finished } }
 
     // Lost heartbeats set off elections, so many shards might never be at rest all at once.
-    if world.jobs_done == job_count { world.network.stop_losing() }
+    if jobs_finished == job_count { world.network.stop_losing() }
 
     world.step()
-    for sighting in world.sightings { show(world.network.now, sighting, world.history) }
+    for sighting in world.sightings {
+      watchdog.observe(world.network.now, sighting, world.history)
+      show(world.network.now, sighting, world.history)
+    }
+
     world.sightings.clear()
   }
 
   ledgers = world.shards.map(replicas => replicas.map(replica => replica.ledger))
-  Run { mode, history: take world.history, duration: world.last_job_at, ledgers }
+  duration = world.history.last_answer_at()
+  Run { mode, history: take world.history, duration, ledgers }
 }
 
 fn World.new(setup: Setup, mode: Mode) -> World {
@@ -138,11 +135,6 @@ fn starting_counts(setup: Setup, shard: Shard) -> Map<Material, Int> {
   }
 
   counts
-}
-
-fn World.is_stalled(self) -> Bool {
-  last_strike_at = @history.strikes.last()?.time else 0s
-  @network.now - max(max(@last_job_at, @last_cleared_at), last_strike_at) > @tick * stall_ticks
 }
 
 // Whether every shard has a leader with nothing to do, and every replica has caught up with it.
@@ -222,9 +214,6 @@ fn World.observe_crew(edit self, take event: crew.Event) {
     :heard(_, _) => {}
     :finished(job, answer) => {
       @history.note_finished(job, answer, @network.now)
-      @jobs_done += 1
-      @last_job_at = @network.now
-      if answer == :given_up { @given_up.add(job) }
       followers = @followers.get(job) else return
       for number in followers { @network.schedule(0s, :word(number, job, answer)) }
     }
@@ -274,11 +263,6 @@ fn World.observe(edit self, node: Node, event: Event) {
   }
 
   if event is :elected(term) { @history.note_elected(node.shard, term) }
-
-  // If word that jobs were given up was lost, their locks are let go one by one, which is progress.
-  if event is :granted(id) and not @given_up.is_empty() {
-    if @given_up.has(@history.starts[id].which.job) { @last_cleared_at = @network.now }
-  }
 }
 
 // A replica may be wrong about what's durable, so its word alone won't do for the audit.

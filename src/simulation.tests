@@ -1,6 +1,6 @@
 // The plainest runs, and the tests that look inside a World. The rest are in run_tests/, by topic.
 import ./helpers { first_job, txn }
-import ./setups { clear, has_counts, hopeless_jobs, one_job_each, run, take_from_both }
+import ./setups { has_counts, one_job_each, run, take_from_both }
 
 test "five crews on the same counts share one wait for replication, in place of five" {
   setup = one_job_each(List.filled(5, take_from_both(2)))
@@ -91,20 +91,4 @@ test "a replaced leader uses up no failure, until it takes over again" {
   if leader == 0 { world.act_out(0, :elected(4)) }
   world.act_out(leader, :granted(txn(0)))
   expect world.history.strikes.map(strike => strike.node.peer) == [leader]
-}
-
-test "a network that delivers nothing is given up on" {
-  setup = Setup {
-    ..one_job_each([take_from_both(1)]),
-    conditions: Conditions { ..clear, loss: 100 },
-  }
-
-  expect run(setup, :leaning) fails Stalled { jobs_done: 0, .. }
-}
-
-test "a run isn't stalled while it clears the locks of jobs whose giving up was lost" {
-  set_time_limit(120s)
-  conditions = Conditions { hop: 500us, replication: 1us, loss: 45 }
-  result = run(Setup { ..hopeless_jobs(20_000), conditions, replicas: 1 }, :leaning)
-  expect has_counts(result, [99, 99]) and result.duration > conditions.tick() * stall_ticks
 }
