@@ -14,18 +14,15 @@ pub fn write(workload: Workload, run: Run) -> Text {
 
   // A try that was aborted may have found other counts.
   var committed = Map<JobId, read Submission>()
-  for id, attempt in run.history.attempts {
-    if attempt.outcome() != :committed { continue }
-    committed[JobId { crew: id.crew, at: attempt.submission.job }] = attempt.submission
+  for _, attempt in run.history.attempts {
+    if attempt.outcome() == :committed { committed[attempt.submission.job] = attempt.submission }
   }
 
   var lines = names.jobs.map((job, name) => match answers[job] {
     :done if late.has(job) => "{name}: done (late)"
     :done => "{name}: done"
-    :out_of_stock => {
-      changes = workload.jobs[job.crew][job.at].changes
-      "{name}: out of stock ({shortages(changes, committed[job], labels)})"
-    }
+    :out_of_stock =>
+      "{name}: out of stock ({shortages(workload.job(job).changes, committed[job], labels)})"
     :given_up => "{name}: given up"
     :skipped(cause) => "{name}: skipped (after {labels.job(cause)})"
   })

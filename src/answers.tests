@@ -167,7 +167,7 @@ test "a job is shown and counted as late just if it was done after its deadline"
   // Some deadlines are moved to within a microsecond of one run's answers.
   for job, wait in timed_run(setup, Mode.all[rng.below(2)]).1 {
     if rng.chance(0.5) {
-      setup.workload.jobs[job.crew][job.at].deadline = wait + rng.between(-1, 1) * 1us
+      setup.workload.job(job).deadline = wait + rng.between(-1, 1) * 1us
     }
   }
 
@@ -176,7 +176,7 @@ test "a job is shown and counted as late just if it was done after its deadline"
     (run, took) = timed_run(setup, mode)
     var late = List<Text>()
     for job, name in names.jobs {
-      deadline = setup.workload.jobs[job.crew][job.at].deadline else continue
+      deadline = setup.workload.job(job).deadline else continue
       if took.get(job) is some(wait) and wait > deadline { late.push("{name}: done (late)") }
     }
 

@@ -61,7 +61,7 @@ pub fn check(workload: Workload, run: Run) {
     check_outcome(run.history, attempt, is_dropped: dropped.has(id))
   }
 
-  endings = endings_by_crew(workload, run.history)
+  endings = checked_endings(workload, run.history)
   counts = replay(workload, run.history, endings)
   for material, count in counts {
     ledgers = run.ledgers[material % run.ledgers.size]
@@ -77,8 +77,13 @@ pub fn check(workload: Workload, run: Run) {
   check_deadlines(workload, run.history)
 }
 
-// The ending of each of each crew's jobs. There has to be just one, and they have to come in order.
-fn endings_by_crew(workload: Workload, history: History) -> List<List<Ending>> {
+// The ending of each of each crew's jobs.
+type Endings { by_crew: List<List<Ending>> }
+
+fn Endings.of(self, job: JobId) -> read Ending { @by_crew[job.crew][job.at] }
+
+// A job has to have just one, and a crew's have to come in order.
+fn checked_endings(workload: Workload, history: History) -> Endings {
   var endings = List.filled(workload.jobs.size, List<Ending>())
   for ending in history.endings {
     JobId { crew, at } = ending.job
@@ -90,15 +95,15 @@ fn endings_by_crew(workload: Workload, history: History) -> List<List<Ending>> {
     if endings[crew].size != jobs.size { fail Violation.not_answered_once(crew) }
   }
 
-  endings
+  Endings { by_crew: endings }
 }
 
 // A job is answered only after its commit was reported, and is "done" just if that made its
 // changes. One that's given up may still commit, but only if that changes nothing.
-fn check_answers(history: History, endings: [List<Ending>]) {
+fn check_answers(history: History, endings: Endings) {
   for id, attempt in history.attempts {
     if attempt.outcome() != :committed { continue }
-    ending = endings[id.crew][attempt.submission.job]
+    ending = endings.of(attempt.submission.job)
     if ending.answer == :given_up and attempt.submission.changes.is_empty() { continue }
     due: Answer = if attempt.submission.changes.is_empty() { :out_of_stock } else { :done }
     if ending.answer != due or ending.step < attempt.replies[0].step {
@@ -107,17 +112,19 @@ fn check_answers(history: History, endings: [List<Ending>]) {
   }
 }
 
-// A job's every transaction begins after all that the job is after were answered "done".
-fn check_starts(workload: Workload, history: History, endings: [List<Ending>]) {
+// Every transaction tries a job of its own crew, and begins after all that the job is after were
+// answered "done".
+fn check_starts(workload: Workload, history: History, endings: Endings) {
   for id, attempt in history.attempts {
-    if history.starts.get(id)?.which.job.at != attempt.submission.job {
+    if history.starts.get(id)?.which.job != attempt.submission.job {
       fail Violation.started_early(id)
     }
   }
 
   for id, start in history.starts {
-    for earlier in workload.jobs[id.crew][start.which.job.at].after {
-      before = endings[earlier.crew][earlier.at]
+    if start.which.job.crew != id.crew { fail Violation.jobs_not_done_once(id.crew) }
+    for earlier in workload.job(start.which.job).after {
+      before = endings.of(earlier)
       if before.answer != :done or before.step > start.step { fail Violation.started_early(id) }
     }
   }
@@ -125,13 +132,12 @@ fn check_starts(workload: Workload, history: History, endings: [List<Ending>]) {
 
 // A skip comes after the answers of all that the job is after, and names the first that wasn't
 // done.
-fn check_skip(workload: Workload, ending: Ending, endings: [List<Ending>]) {
+fn check_skip(workload: Workload, ending: Ending, endings: Endings) {
   :skipped(cause) = ending.answer else return
-  JobId { crew, at } = ending.job
-  awaited = workload.jobs[crew][at].after.map(earlier => endings[earlier.crew][earlier.at])
+  awaited = workload.job(ending.job).after.map(earlier => endings.of(earlier))
   if awaited.any(before => before.step > ending.step)
       or awaited.first_where(before => before.answer != :done)?.job != cause {
-    fail Violation.wrong_skip(crew)
+    fail Violation.wrong_skip(ending.job.crew)
   }
 }
 
@@ -144,7 +150,7 @@ fn check_deadlines(workload: Workload, history: History) {
   var timings = Map<JobId, Timing>()
   for id, start in history.starts {
     job = start.which.job
-    deadline = workload.jobs[job.crew][job.at].deadline else continue
+    deadline = workload.job(job).deadline else continue
     edit timing = timings.get_or_insert(job, Timing { limit: start.time + deadline, last_try: id })
     if start.time > timing.limit { fail Violation.started_late(id) }
     timing.last_try = id
@@ -241,16 +247,16 @@ fn check_replicas(run: Run, attempt: Attempt) {
 // Runs the committed transactions one at a time, and returns the final counts. Each was submitted
 // while it held all its locks, so that order has to explain every reading. What each one read from
 // is worked out afresh, in case a leader failed to name a writer.
-fn replay(workload: Workload, history: History, endings: [List<Ending>]) -> List<Int> {
-  due = endings.map(
-    own => own.filter(ending => ending.answer is :done | :out_of_stock).map(ending => ending.job.at)
+fn replay(workload: Workload, history: History, endings: Endings) -> List<Int> {
+  due = endings.by_crew.map(
+    own => own.filter(ending => ending.answer is :done | :out_of_stock).map(ending => ending.job)
   )
   var counts = workload.stock, jobs_done = List.filled(workload.jobs.size, 0)
   var reported = List.filled(counts.size, Step(0))  // when each count's writer was first answered
   for id, attempt in history.attempts {
     if attempt.outcome() != :committed { continue }
     submission = attempt.submission
-    if endings[id.crew][submission.job].answer != :given_up {
+    if endings.of(submission.job).answer != :given_up {
       if due[id.crew].get(jobs_done[id.crew]) != submission.job {
         fail Violation.jobs_not_done_once(id.crew)
       }
@@ -258,7 +264,7 @@ fn replay(workload: Workload, history: History, endings: [List<Ending>]) -> List
       jobs_done[id.crew] += 1
     }
 
-    job = workload.jobs[id.crew][submission.job].changes
+    job = workload.job(submission.job).changes
     check_work(attempt, job, counts)
 
     answered = attempt.replies[0].step

@@ -219,6 +219,16 @@ test "a job that starts before the one that it's after is answered" {
   expect check(jobs_in_line(), run) fails :started_early(txn(1))
 }
 
+test "a try of another crew's job, or one that submits a job that it didn't begin" {
+  workload = jobs_in_line()
+  var run = run_of(workload)
+  stray = TxnId { crew: 1, serial: 2 }
+  run.history.note_began(stray, Try { job: first_job(0), number: 2 }, 1s)
+  expect check(workload, run) fails :jobs_not_done_once(1)
+  run.history.starts[txn(1)].which.job = first_job(0)
+  expect check(workload, run) fails :started_early(txn(1))
+}
+
 test "a job that starts, though one that it's after was out of stock" {
   var workload = jobs_in_line()
   workload.jobs[2][0].after = [first_job(0)]

@@ -10,7 +10,7 @@ import ./transactions { Changes, Material, Outcome, Part, Shard, TxnId, shard_of
 
 // A transaction as it was sent to be prepared. One that found too little stock changes nothing,
 // but still has to commit, since the shortage may come from work that's then undone.
-pub data Submission { id: TxnId, job: Size, grants: List<Grant>, changes: Changes }
+pub data Submission { id: TxnId, job: JobId, grants: List<Grant>, changes: Changes }
 
 // What a crew has just done. Only the simulator listens.
 pub type Event =
@@ -321,7 +321,7 @@ fn Crew.take_grant(edit self, grant: Grant) -> Output {
   @has_sent_this_tick = true
   if @grants.size < route.size { return Output { messages: @requests() } }
 
-  submission = Submission { id: @id(), job: @jobs_done, grants: @grants, changes: @changes() }
+  submission = Submission { id: @id(), job: @job_id(), grants: @grants, changes: @changes() }
   Output { messages: @requests(), events: [:submitted(submission)] }
 }
 

@@ -65,8 +65,7 @@ type Reader {
   materials: Map<Text, Material> = Map(),
   crews: Map<Text, Size> = Map(),
   job_ids: Map<Text, JobId> = Map(),
-  stock: List<Int> = [],
-  jobs: List<List<Job>> = [],
+  workload: Workload = Workload { stock: [], jobs: [] },
   staged: List<Staged> = [],
 }
 
@@ -76,17 +75,14 @@ pub fn parse(text: Str) -> Day {
     reader.read_line(line) catch mistake { fail Refusal.bad_line(at + 1, mistake) }
   }
 
-  if reader.jobs.is_empty() { fail Refusal.no_jobs }
+  if reader.job_ids.is_empty() { fail Refusal.no_jobs }
   names = Names {
     materials: reader.materials.keys(),
     crews: reader.crews.keys(),
     jobs: Map.of_pairs(reader.job_ids.map((name, id) => (id, name))),
   }
 
-  Day {
-    workload: Workload { stock: reader.stock, jobs: reader.jobs, names },
-    staged: reader.staged,
-  }
+  Day { workload: Workload { ..reader.workload, names }, staged: reader.staged }
 }
 
 fn Reader.read_line(edit self, line: Str) {
@@ -107,8 +103,8 @@ fn Reader.read_material(edit self, words: [Str]) {
   check_name(name)
   if @materials.has(name) { fail Mistake.declared_twice(:material, name) }
   count = number(digits) else fail Mistake.wrong_form(:count)
-  @materials[name] = @stock.size
-  @stock.push(count)
+  @materials[name] = @workload.stock.size
+  @workload.stock.push(count)
 }
 
 fn Reader.read_job(edit self, line: Str) {
@@ -120,10 +116,10 @@ fn Reader.read_job(edit self, line: Str) {
   if @job_ids.has(name) { fail Mistake.declared_twice(:job, name) }
   job = Job { after: @read_after(words[3..]), changes: @read_changes(changes) }
 
-  crew = @crews.get_or_insert(crew_name, @jobs.size)
-  @jobs.grow_to(crew + 1, [])
-  @job_ids[name] = JobId { crew, at: @jobs[crew].size }
-  @jobs[crew].push(job)
+  crew = @crews.get_or_insert(crew_name, @workload.jobs.size)
+  @workload.jobs.grow_to(crew + 1, [])
+  @job_ids[name] = JobId { crew, at: @workload.jobs[crew].size }
+  @workload.jobs[crew].push(job)
 }
 
 // Only earlier jobs can be named, so no two jobs can hold each other.
@@ -157,7 +153,7 @@ fn Reader.read_failure(edit self, words: [Str]) {
   [_, job_name, material_name, moment, how] = words else fail Mistake.wrong_form(:failure)
   job = @job_named(job_name)
   material = @material_named(material_name)
-  if not @jobs[job.crew][job.at].changes.has(material) {
+  if not @workload.job(job).changes.has(material) {
     fail Mistake.not_in_job(material_name, job_name)
   }
 
@@ -169,7 +165,7 @@ fn Reader.read_failure(edit self, words: [Str]) {
 fn Reader.read_deadline(edit self, words: [Str]) {
   [_, name, time] = words else fail Mistake.wrong_form(:deadline)
   id = @job_named(name)
-  edit job = @jobs[id.crew][id.at]
+  edit job = @workload.job(id)
   if job.deadline is not none { fail Mistake.second_deadline(name) }
   job.deadline = delay(time) else fail Mistake.wrong_form(:time)
 }

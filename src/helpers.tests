@@ -19,7 +19,7 @@ pub fn part(ledger: Ledger, crew: Size, changes: [(Material, Int)], shards: [Sha
 // That transaction as it's submitted for the crew's first job, if shard 0 granted these readings.
 pub fn submission_of(crew: Size, readings: [Reading], changes: Changes) -> Submission {
   grant = Grant { id: txn(crew), shard: 0, term: 1, readings }
-  Submission { id: txn(crew), job: 0, grants: [grant], changes }
+  Submission { id: txn(crew), job: first_job(crew), grants: [grant], changes }
 }
 
 // The lines of a table or a trace, with one space between words and none at the ends.

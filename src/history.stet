@@ -73,7 +73,7 @@ pub fn History.late_jobs(self, workload: Workload) -> Set<JobId> {
   var late = Set<JobId>()
   for ending in @endings {
     job = ending.job
-    deadline = workload.jobs[job.crew][job.at].deadline else continue
+    deadline = workload.job(job).deadline else continue
     if ending.answer == :done and ending.time - started[job] > deadline { late.add(job) }
   }
 
@@ -93,7 +93,7 @@ pub fn History.dropped(self) -> Set<TxnId> {
   steps = Map.of(given_up, ending => (ending.job, ending.step))
   var ids = Set<TxnId>()
   for id, attempt in @attempts {
-    step = steps.get(JobId { crew: id.crew, at: attempt.submission.job }) else continue
+    step = steps.get(attempt.submission.job) else continue
     if attempt.replies.all(reply => reply.step > step) { ids.add(id) }
   }
 

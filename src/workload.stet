@@ -12,6 +12,8 @@ pub data Workload {
 // What a firm calls things in its own day. Each is in the order of its file.
 pub data Names { materials: List<Text>, crews: List<Text>, jobs: Map<JobId, Text> }
 
+pub fn Workload.job(self, id: JobId) -> edit Job { @jobs[id.crew][id.at] }
+
 pub fn Workload.job_count(self) -> Int { @jobs.sum(jobs => jobs.size) }
 
 pub fn Workload.has_deadline(self) -> Bool {

@@ -83,14 +83,14 @@ test "deadlines that are all just met change nothing in a run" (seed: Int, mode:
   history = run(setup, mode).history
   for at, wait in history.waits() {
     job = history.endings[at].job
-    setup.workload.jobs[job.crew][job.at].deadline = wait
+    setup.workload.job(job).deadline = wait
   }
 
   expect run(setup, mode).history == history
 }
 
 fn Setup.is_late(self, job: JobId, time: Duration, started: Map<JobId, Duration>) -> Bool {
-  @workload.jobs[job.crew][job.at].deadline is some(deadline) and time - started[job] > deadline
+  @workload.job(job).deadline is some(deadline) and time - started[job] > deadline
 }
 
 test "jobs with deadlines keep the rules whenever leaders fail" (seed: Int, mode: Mode) {
@@ -110,11 +110,7 @@ test "jobs with deadlines keep the rules whenever leaders fail" (seed: Int, mode
     match event {
       :began(_, which) => _ = started.get_or_insert(which.job, time)
       :heard(id, _) => last_heard[id.crew] = time
-      :submitted(sent) => {
-        if setup.is_late(JobId { crew: sent.id.crew, at: sent.job }, time, started) {
-          overruns += 1
-        }
-      }
+      :submitted(sent) => if setup.is_late(sent.job, time, started) { overruns += 1 }
       :finished(job, _) => {
         if setup.is_late(job, time, started) and last_heard.get(job.crew) != time { overruns += 1 }
       }

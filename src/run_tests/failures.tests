@@ -109,7 +109,7 @@ test "failures strike only a shard's newest leader, and wait for it" (seed: Int,
       leaders[node.shard] = (term, node.peer)
     }
     :replica(node, :granted(id)) => if leaders[node.shard].1 == node.peer and not failed.has(node) {
-      if waiting.swap_remove((history.starts[id].which.job, node.shard)) { due.push((time, node)) }
+      if waiting.swap_remove((history.job_of(id), node.shard)) { due.push((time, node)) }
     }
     :strike(node, _) => {
       failed.add(node)
