@@ -251,17 +251,17 @@ fn replay(workload: Workload, history: History, endings: Endings) -> List<Int> {
   due = endings.by_crew.map(
     own => own.filter(ending => ending.answer is :done | :out_of_stock).map(ending => ending.job)
   )
-  var counts = workload.stock, jobs_done = List.filled(workload.jobs.size, 0)
+  var counts = workload.stock, commit_counts = List.filled(workload.jobs.size, 0)
   var reported = List.filled(counts.size, Step(0))  // when each count's writer was first answered
   for id, attempt in history.attempts {
     if attempt.outcome() != :committed { continue }
     submission = attempt.submission
     if endings.of(submission.job).answer != :given_up {
-      if due[id.crew].get(jobs_done[id.crew]) != submission.job {
+      if due[id.crew].get(commit_counts[id.crew]) != submission.job {
         fail Violation.jobs_not_done_once(id.crew)
       }
 
-      jobs_done[id.crew] += 1
+      commit_counts[id.crew] += 1
     }
 
     job = workload.job(submission.job).changes
@@ -280,7 +280,7 @@ fn replay(workload: Workload, history: History, endings: Endings) -> List<Int> {
   }
 
   for crew, jobs in due {
-    if jobs_done[crew] != jobs.size { fail Violation.jobs_not_done_once(crew) }
+    if commit_counts[crew] != jobs.size { fail Violation.jobs_not_done_once(crew) }
   }
 
   counts

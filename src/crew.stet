@@ -28,10 +28,14 @@ pub type Crew {
   number: Size,
   shard_count: Size,
   jobs: List<Job>,
-  jobs_done: Size = 0,  // including those that it skipped
+  jobs_finished: Size = 0,           // those that have their final answers, whatever those are
   word: Map<JobId, Answer> = Map(),  // the final answers that it has been told
-  answered: Size = 0,  // It has word of at least this many at the front of the next job's `after`.
-  tries: Size = 0,  // of the next job, so it's 0 until that starts
+
+  // Where to resume looking for a job in the next job's `after` that it has no word of. It looks
+  // each time that word comes, so starting from the front would take quadratic time on a long list.
+  after_cursor: Size = 0,
+
+  tries: Size = 0,           // of the next job, so it's 0 until that starts
   is_overdue: Bool = false,  // The job's time is up, but its changes may yet commit.
   serial: Size = 1,
   grants: List<Grant> = [],  // from the first shards of the route
@@ -39,22 +43,24 @@ pub type Crew {
   has_sent_this_tick: Bool = false,
 }
   claim @shard_count > 0
-  claim if @tries == 0 { @grants.is_empty() } else { @jobs_done < @jobs.size }
+  claim if @tries == 0 { @grants.is_empty() } else { @jobs_finished < @jobs.size }
   claim every grant in @grants { grant.id == TxnId { crew: @number, serial: @serial } }
   claim every at, grant in @grants {
-    @jobs_done < @jobs.size
-      and shards_of(@jobs[@jobs_done].changes, @shard_count).get(at) == grant.shard
+    @jobs_finished < @jobs.size
+      and shards_of(@jobs[@jobs_finished].changes, @shard_count).get(at) == grant.shard
   }
 
-  claim if @is_overdue { @tries > 0 and @jobs[@jobs_done].deadline is not none }
+  claim if @is_overdue { @tries > 0 and @jobs[@jobs_finished].deadline is not none }
 
   // It's at work on a job only if it has been told that all that the job is after were done.
-  claim if @tries > 0 { are_done(@jobs[@jobs_done].after, @word) }
-  claim @answered == 0
+  claim if @tries > 0 { are_done(@jobs[@jobs_finished].after, @word) }
+
+  // It has word of every job before the cursor.
+  claim @after_cursor == 0
     or (@tries == 0
-      and @jobs.get(@jobs_done) is some(job)
-      and @answered <= job.after.size
-      and every at in 0..@answered { @word.has(job.after[at]) })
+      and @jobs.get(@jobs_finished) is some(job)
+      and @after_cursor <= job.after.size
+      and every at in 0..@after_cursor { @word.has(job.after[at]) })
 
 spec fn are_done(jobs: [JobId], word: Map<JobId, Answer>) -> Bool {
   every job in jobs { word.get(job) == :done }
@@ -72,7 +78,7 @@ spec fn Crew.may_send(self, message: Message) -> Bool {
   :to_shard(shard, request) = message else return false
   if request is :release(id) | :give_up(id) { return id != @id() }
   if @tries == 0 { return false }
-  job = @jobs.get(@jobs_done)?.changes else return false
+  job = @jobs.get(@jobs_finished)?.changes else return false
   match request {
     :lock(lock) => lock.id == @id() and every material: Material {
       lock.materials.has(material) == (job.has(material) and material % @shard_count == shard)
@@ -127,13 +133,13 @@ spec fn Crew.has_deadline_for(self, job: JobId) -> Bool {
 }
 
 spec fn Crew.may_have_sent_changes(self) -> Bool {
-  job = @jobs.get(@jobs_done)?.changes else return false
+  job = @jobs.get(@jobs_finished)?.changes else return false
   @has_all_grants(job) and not @is_short(job)
 }
 
 // Whether the messages give up each lock that it has been granted, and the next that it needs.
 spec fn Crew.lets_go(self, messages: [Message]) -> Bool {
-  job = @jobs.get(@jobs_done)?.changes else return false
+  job = @jobs.get(@jobs_finished)?.changes else return false
   every at, shard in shards_of(job, @shard_count) {
     at > @grants.size or messages.has(:to_shard(shard, :give_up(@id())))
   }
@@ -141,7 +147,7 @@ spec fn Crew.lets_go(self, messages: [Message]) -> Bool {
 
 pub fn Crew.new(number: Size, shard_count: Size, take jobs: List<Job>) -> Crew {
   require shard_count > 0 and jobs.all(job => not job.changes.is_empty())
-  claim result.word.is_empty() and result.jobs_done == 0 and result.tries == 0
+  claim result.word.is_empty() and result.jobs_finished == 0 and result.tries == 0
 
   Crew { number, shard_count, jobs }
 }
@@ -172,16 +178,16 @@ pub fn Crew.take_up_job(edit self) -> Output? {
   // A job is held just until there's word of all that it's after.
   claim (result is not none)
     == (old @tries == 0
-      and @jobs.get(old @jobs_done) is some(job)
+      and @jobs.get(old @jobs_finished) is some(job)
       and every earlier in job.after { @word.has(earlier) })
 
   // It's then started if they were all done, and is otherwise skipped, with nothing sent.
   claim match result {
-    none => @jobs_done == old @jobs_done and @tries == old @tries
-    some(output) => if are_done(@jobs[old @jobs_done].after, @word) {
-      @jobs_done == old @jobs_done and @tries == 1 and output.events is [:began(_, _)]
+    none => @jobs_finished == old @jobs_finished and @tries == old @tries
+    some(output) => if are_done(@jobs[old @jobs_finished].after, @word) {
+      @jobs_finished == old @jobs_finished and @tries == 1 and output.events is [:began(_, _)]
     } else {
-      @jobs_done == old @jobs_done + 1
+      @jobs_finished == old @jobs_finished + 1
         and @tries == 0
         and output.messages.is_empty()
         and output.events is [:finished(job, :skipped(cause))]
@@ -190,14 +196,14 @@ pub fn Crew.take_up_job(edit self) -> Output? {
     }
   }
 
-  if @is_working() or @jobs_done >= @jobs.size { return none }
-  while @jobs[@jobs_done].after.get(@answered) is some(earlier) {
+  if @is_working() or @jobs_finished >= @jobs.size { return none }
+  while @jobs[@jobs_finished].after.get(@after_cursor) is some(earlier) {
     if not @word.has(earlier) { return none }
-    @answered += 1
+    @after_cursor += 1
   }
 
-  @answered = 0
-  match @jobs[@jobs_done].after.first_where(earlier => @word[earlier] != :done) {
+  @after_cursor = 0
+  match @jobs[@jobs_finished].after.first_where(earlier => @word[earlier] != :done) {
     some(cause) => @finish_job(:skipped(cause))
     none => @begin_try()
   }
@@ -226,7 +232,7 @@ pub fn Crew.pass_deadline(edit self, job: JobId) -> Output {
     identical(self, Crew { ..old self, is_overdue: true }) and result.events.is_empty()
   } else {
     result.events == [Event.finished(job, :given_up)]
-      and @jobs_done == old @jobs_done + 1
+      and @jobs_finished == old @jobs_finished + 1
       and @tries == 0
       and @serial == old @serial + 1
       and (old self).lets_go(result.messages)
@@ -234,7 +240,7 @@ pub fn Crew.pass_deadline(edit self, job: JobId) -> Output {
 
   // It never gives up a job while it's free to send a part that changes a count.
   claim every shard: Shard, part: Frozen<Part>, term: Term {
-    if @jobs_done != old @jobs_done
+    if @jobs_finished != old @jobs_finished
         and (old self).may_send(:to_shard(shard, :prepare(part, term))) {
       every material: Material { not part.changes.has(material) }
     }
@@ -254,15 +260,15 @@ pub fn Crew.receive(edit self, message: ToCrew) -> Output {
   claim if message is :decided(id, outcome) and id == (old self).id() and (old self).is_working() {
     is_over = outcome == :committed or old @is_overdue
     @serial == old @serial + 1
-      and @jobs_done == old @jobs_done + (if is_over { 1 } else { 0 })
+      and @jobs_finished == old @jobs_finished + (if is_over { 1 } else { 0 })
       and @tries == if is_over { 0 } else { old @tries + 1 }
   } else {
-    @serial == old @serial and @jobs_done == old @jobs_done and @tries == old @tries
+    @serial == old @serial and @jobs_finished == old @jobs_finished and @tries == old @tries
   }
 
   // It gives a job one final answer as it moves on. After a commit that's "done", however late,
   // unless a count was too low.
-  claim if @jobs_done == old @jobs_done {
+  claim if @jobs_finished == old @jobs_finished {
     every event in result.events { event is not :finished(_, _) }
   } else {
     result.events is [:heard(_, _), :finished(job, answer)]
@@ -274,7 +280,7 @@ pub fn Crew.receive(edit self, message: ToCrew) -> Output {
   }
 
   // A job's time stays up until it's over, and no message puts it up.
-  claim @is_overdue == (old @is_overdue and @jobs_done == old @jobs_done)
+  claim @is_overdue == (old @is_overdue and @jobs_finished == old @jobs_finished)
   claim if result.events is [_, :finished(_, :given_up)] { (old self).lets_go(result.messages) }
 
   // It keeps each grant as it came, until that transaction is over.
@@ -290,11 +296,11 @@ pub fn Crew.receive(edit self, message: ToCrew) -> Output {
 
 fn Crew.id(self) -> TxnId { TxnId { crew: @number, serial: @serial } }
 
-fn Crew.job_id(self) -> JobId { JobId { crew: @number, at: @jobs_done } }
+fn Crew.job_id(self) -> JobId { JobId { crew: @number, at: @jobs_finished } }
 
 fn Crew.begin_try(edit self) -> Output {
-  proved require @answered == 0
-    and @jobs.get(@jobs_done) is some(job)
+  proved require @after_cursor == 0
+    and @jobs.get(@jobs_finished) is some(job)
     and are_done(job.after, @word)
   proved require not @is_overdue
 
@@ -327,7 +333,7 @@ fn Crew.take_grant(edit self, grant: Grant) -> Output {
 
 fn Crew.take_outcome(edit self, id: TxnId, outcome: Outcome) -> Output {
   if id != @id() or not @is_working() { return Output {} }
-  answer: Answer = if @has_stock_for(@jobs[@jobs_done].changes) { :done } else { :out_of_stock }
+  answer: Answer = if @has_stock_for(@jobs[@jobs_finished].changes) { :done } else { :out_of_stock }
   var output = match outcome {
     :committed => {
       @end_try()
@@ -361,16 +367,16 @@ fn Crew.give_up(edit self) -> Output {
 }
 
 fn Crew.finish_job(edit self, answer: Answer) -> Output {
-  proved require @answered == 0 and @grants.is_empty()
+  proved require @after_cursor == 0 and @grants.is_empty()
 
   job = @job_id()
-  @jobs_done += 1
+  @jobs_finished += 1
   @tries = 0
   @is_overdue = false
   Output { events: [:finished(job, answer)] }
 }
 
-fn Crew.route(self) -> List<Shard> { shards_of(@jobs[@jobs_done].changes, @shard_count) }
+fn Crew.route(self) -> List<Shard> { shards_of(@jobs[@jobs_finished].changes, @shard_count) }
 
 // A job's shards. Every crew locks in ascending order, so they can't deadlock.
 fn shards_of(job: Changes, shard_count: Size) -> List<Shard> {
@@ -396,25 +402,25 @@ fn Crew.requests(self) -> List<Message> {
 
   if not @is_working() { return [] }
   if @route().get(@grants.size) is some(shard) {
-    materials = @jobs[@jobs_done].changes.keys().filter(material => @is_on(material, shard))
+    materials = @jobs[@jobs_finished].changes.keys().filter(material => @is_on(material, shard))
     return [:to_shard(shard, :lock(Lock { id: @id(), materials }))]
   }
 
-  prove @has_all_grants(@jobs[@jobs_done].changes)
+  prove @has_all_grants(@jobs[@jobs_finished].changes)
 
   @grants.map(grant => Message.to_shard(grant.shard, :prepare(Frozen.of(@part(grant)), grant.term)))
 }
 
 // The whole job if there's stock for it, and otherwise nothing.
 fn Crew.changes(self) -> Changes {
-  job = @jobs[@jobs_done].changes
+  job = @jobs[@jobs_finished].changes
   if @has_stock_for(job) { job } else { Map() }
 }
 
 fn Crew.has_sent_changes(self) -> Bool {
   claim result == @may_have_sent_changes()
 
-  @grants.size == @route().size and @has_stock_for(@jobs[@jobs_done].changes)
+  @grants.size == @route().size and @has_stock_for(@jobs[@jobs_finished].changes)
 }
 
 fn Crew.has_stock_for(self, job: Changes) -> Bool {
@@ -434,7 +440,7 @@ fn count_in(grant: Grant, material: Material) -> Int {
 fn Crew.part(self, grant: Grant) -> Part {
   proved require @grants.has(grant)
   claim result.id == @id() and result.readings == grant.readings
-  claim @is_share(result, @jobs[@jobs_done].changes, grant.shard)
+  claim @is_share(result, @jobs[@jobs_finished].changes, grant.shard)
 
   var changes = @changes()
   changes.retain((material, _) => @is_on(material, grant.shard))
