@@ -1,8 +1,8 @@
 // Compares a leaning run with a waiting one, for a person to read.
 import unicode
 import ./dependencies { Cascade }
-import ./history { History, Node, Strike }
-import ./labels { Labels }
+import ./history { History, Strike }
+import ./labels { Labels, milliseconds, node_name, signed }
 import ./simulation { Run, Setup }
 import ./transactions { TxnId }
 import ./workload { Workload }
@@ -25,16 +25,6 @@ pub fn write(setup: Setup, leaning: Run, waiting: Run) -> Text {
     counts(setup, leaning, labels),
   ]
   sections.join("\n")
-}
-
-pub fn milliseconds(time: Duration) -> Text {
-  "{(time.micros() / 1000).with_commas()}.{(time.micros() % 1000).zero_pad(3)} ms"
-}
-
-pub fn node_name(node: Node) -> Text { "shard {node.shard} replica {node.peer}" }
-
-pub fn signed(amount: Int) -> Text {
-  if amount > 0 { "+{amount}" } else { "{amount}" }
 }
 
 fn heading(setup: Setup) -> Text {

@@ -1,16 +1,12 @@
 import ./crew { Try }
 import ./failures { Failure }
 import ./helpers { first_job, submission_of, txn, unpadded_lines }
+import ./history { Node }
 import ./jobs { Answer, JobId }
 import ./ledger { Ledger }
 import ./network { Conditions }
 import ./transactions { Changes, Outcome, Reading }
 import ./workload { Workload }
-
-test milliseconds {
-  7us => "0.007 ms"
-  61s => "61,000.000 ms"
-}
 
 test time_saved {
   1s, 4s => "Time saved: 3,000.000 ms, or 75.0% of the time with waiting.\n"

@@ -1,9 +1,8 @@
 // Describes a run one event at a time, for --trace.
 import ./crew { Submission }
 import ./history { Sighting }
-import ./labels { Labels }
+import ./labels { Labels, milliseconds, node_name, signed }
 import ./protocol { Event }
-import ./report { milliseconds, node_name, signed }
 import ./transactions { Changes, Reading }
 
 // Returns none for a sighting that a trace leaves out.

@@ -44,7 +44,3 @@ fn random_job(materials: Size, edit rng: random.Rng) -> Changes {
 
   job
 }
-
-const names: List<Text> = ["shelves", "brackets", "panels", "rails", "hinges", "lights"]
-
-pub fn material_name(material: Material) -> Text { names.get(material) else "material {material}" }

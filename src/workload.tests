@@ -10,8 +10,3 @@ test "every job changes one to three of the firm's materials" (seed: u64, materi
     }
   }
 }
-
-test material_name {
-  0 => "shelves"
-  6 => "material 6"
-}
