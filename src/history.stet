@@ -69,6 +69,7 @@ pub fn History.waits(self) -> List<Duration> {
 
 // The jobs that were done after their deadlines. An answer at that very moment is in time.
 pub fn History.late_jobs(self, workload: Workload) -> Set<JobId> {
+  if not workload.has_deadline() { return Set() }
   started = @start_times()
   var late = Set<JobId>()
   for ending in @endings {

@@ -1,6 +1,7 @@
 // Compares a leaning run with a waiting one, for a person to read.
 import unicode
 import ./dependencies { Cascade }
+import ./figures { Figures }
 import ./history { History, Strike }
 import ./labels { Labels, milliseconds, node_name, signed }
 import ./simulation { Run, Setup }
@@ -13,12 +14,11 @@ const bar_width = 40
 
 pub fn write(setup: Setup, leaning: Run, waiting: Run) -> Text {
   labels = Labels { workload: setup.workload, history: leaning.history }
+  (first, second) = (Figures(leaning, setup.workload), Figures(waiting, setup.workload))
   sections: List<Text> = [
     heading(setup),
-    comparison(leaning, waiting, setup.workload),
-    time_saved(leaning.duration, waiting.duration)
-      + uneven_work(leaning, waiting)
-      + uneven_failures(leaning, waiting),
+    comparison(first, second, setup.workload),
+    verdict(first, second),
     chains(leaning.history, labels),
     strikes(leaning.history.strikes),
     cascades(dependencies.cascades(leaning.history), labels),
@@ -36,62 +36,49 @@ fn heading(setup: Setup) -> Text {
   "{crews} did {jobs} on {materials}, kept by {shards} of {replicas} (seed {setup.seed}).\n"
 }
 
-fn comparison(leaning: Run, waiting: Run, workload: Workload) -> Text {
+fn comparison(leaning: Figures, waiting: Figures, workload: Workload) -> Text {
   var rows: List<List<Text>> = [["", "leaning", "waiting"]]
-  others = figures(waiting)
-  for at, (label, figure) in figures(leaning) { rows.push([label, figure, others[at].1]) }
-  if workload.names is not none {
-    rows.push(["jobs skipped", skipped(leaning), skipped(waiting)])
-  }
-
-  if workload.has_deadline() {
-    rows.push(["jobs given up", given_up(leaning), given_up(waiting)])
-    rows.push(["jobs done late", late(leaning, workload), late(waiting, workload)])
-  }
-
+  others = column(waiting, workload)
+  for at, (label, figure) in column(leaning, workload) { rows.push([label, figure, others[at].1]) }
   unicode.format_table(rows, [:left, :right, :right])
 }
 
-fn figures(run: Run) -> List<(Text, Text)> {
-  attempts = run.history.attempts
-  leaned = attempts.count((_, attempt) => not attempt.writers().is_empty())
-  committed = attempts.count((_, attempt) => attempt.outcome() == :committed)
-  out_of_stock = attempts.count((_, attempt) => {
-    attempt.outcome() == :committed and attempt.submission.changes.is_empty()
-  })
-
-  found = dependencies.cascades(run.history)
-  waits = run.history.waits()
-  longest_wait = waits.max() else panic("every run starts at least one job")
-  [
-    ("time for all jobs", milliseconds(run.duration)),
-    ("mean wait", milliseconds(mean(waits))),
-    ("longest wait", milliseconds(longest_wait)),
-    ("leader failures", run.history.strikes.size.with_commas()),
-    ("transactions", attempts.size.with_commas()),
-    ("  leaned on another", leaned.with_commas()),
-    ("  committed a change", (committed - out_of_stock).with_commas()),
-    ("  found too little stock", out_of_stock.with_commas()),
-    ("  aborted with a leader", found.size.with_commas()),
-    ("  aborted in a cascade", found.sum(cascade => cascade.dependents.size).with_commas()),
+// Each row's label, and this run's figure for it.
+fn column(figures: Figures, workload: Workload) -> List<(Text, Text)> {
+  (is_day, has_deadline) = (workload.names is not none, workload.has_deadline())
+  rows: List<(Bool, Text, Text)> = [
+    (true, "time for all jobs", milliseconds(figures.duration)),
+    (true, "mean wait", milliseconds(figures.mean_wait)),
+    (true, "longest wait", milliseconds(figures.longest_wait)),
+    (true, "leader failures", figures.failures.with_commas()),
+    (true, "transactions", figures.transactions.with_commas()),
+    (true, "  leaned on another", figures.leaned.with_commas()),
+    (true, "  committed a change", figures.committed_a_change.with_commas()),
+    (true, "  found too little stock", figures.found_too_little.with_commas()),
+    (true, "  aborted with a leader", figures.aborted_with_leader.with_commas()),
+    (true, "  aborted in a cascade", figures.aborted_in_cascade.with_commas()),
+    (is_day, "jobs skipped", figures.skipped.with_commas()),
+    (has_deadline, "jobs given up", figures.given_up.with_commas()),
+    (has_deadline, "jobs done late", figures.late.with_commas()),
   ]
+  rows.filter(((is_shown, _, _)) => is_shown).map(((_, label, figure)) => (label, figure))
 }
 
-fn skipped(run: Run) -> Text {
-  run.history.endings.count(ending => ending.answer is :skipped(_)).with_commas()
+// A run can also end sooner by doing less, or because a failure's moment never came.
+fn verdict(leaning: Figures, waiting: Figures) -> Text {
+  work = (leaning.given_up_or_skipped(), waiting.given_up_or_skipped())
+  failures = (leaning.timely_failures, waiting.timely_failures)
+  time_saved(leaning.duration, waiting.duration)
+    + warning("The leaning run gave up or skipped", "job", work)
+    + warning("Before the jobs were done, the leaning run met", "failure", failures)
 }
 
-fn given_up(run: Run) -> Text {
-  run.history.endings.count(ending => ending.answer == :given_up).with_commas()
-}
-
-fn late(run: Run, workload: Workload) -> Text { run.history.late_jobs(workload).size.with_commas() }
-
-// Rounds down to a microsecond. The total may be more than a Duration can hold.
-fn mean(times: [Duration]) -> Duration {
-  require not times.is_empty()
-
-  Int(times.sum(time => i128(time.micros())) / times.size) * 1us
+// A line that says how the leaning run's count differs from the waiting run's, if it does.
+fn warning(opening: Str, noun: Str, totals: (Int, Int)) -> Text {
+  (leaning, waiting) = totals
+  if leaning == waiting { return "" }
+  "{opening} {leaning.with_noun(noun, "{noun}s")} "
+    + "and the waiting run {waiting.with_commas()}, which skews this.\n"
 }
 
 fn time_saved(leaning: Duration, waiting: Duration) -> Text {
@@ -100,31 +87,6 @@ fn time_saved(leaning: Duration, waiting: Duration) -> Text {
   difference = (waiting - leaning).abs()
   percent = 100.0 * difference.float_seconds() / waiting.float_seconds()
   "{label}: {milliseconds(difference)}, or {percent.to_fixed(1)}% of the time with waiting.\n"
-}
-
-// A run can end sooner by doing less.
-fn uneven_work(leaning: Run, waiting: Run) -> Text {
-  (first, second) = (given_up_or_skipped(leaning), given_up_or_skipped(waiting))
-  if first == second { return "" }
-  "The leaning run gave up or skipped {first.with_noun("job", "jobs")} "
-    + "and the waiting run {second.with_commas()}, which skews this.\n"
-}
-
-fn given_up_or_skipped(run: Run) -> Int {
-  run.history.endings.count(ending => ending.answer is :given_up | :skipped(_))
-}
-
-// A planned failure doesn't happen if its moment never comes.
-fn uneven_failures(leaning: Run, waiting: Run) -> Text {
-  (first, second) = (timely_strikes(leaning), timely_strikes(waiting))
-  if first == second { return "" }
-  "Before the jobs were done, the leaning run met {first.with_noun("failure", "failures")} "
-    + "and the waiting run {second.with_commas()}, which skews this.\n"
-}
-
-// A failure after the last job still tests the rules, but costs no time.
-fn timely_strikes(run: Run) -> Int {
-  run.history.strikes.count(strike => strike.time < run.duration)
 }
 
 fn chains(history: History, labels: Labels) -> Text {

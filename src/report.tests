@@ -14,13 +14,6 @@ test time_saved {
   4s, 4s => "Time saved: none.\n"
 }
 
-const ages = 24h * 365 * 30_000  // A Duration holds only one of these.
-
-test mean {
-  [1us, 2us, 2us]    => 1us
-  [ages, ages, ages] => ages
-}
-
 test "long chains are counted in ranges" {
   lines = unpadded_lines(histogram([1, 2, 2, 3, 11], 11))
   expect lines[0] == "1-2 3 {"#".repeat(40)}" and lines[1] == "3-4 1 {"#".repeat(14)}"
@@ -71,8 +64,16 @@ fn eventful() -> Run {
   Run { mode: :leaning, history, duration: 5ms, ledgers: [[Ledger(Map.of_pairs([(0, 6)]))]] }
 }
 
+fn one_material() -> Setup {
+  conditions = Conditions { hop: 1ms, replication: 1ms }
+  workload = Workload { stock: [10], jobs: [] }
+  Setup { seed: 1, shards: 1, replicas: 1, conditions, workload }
+}
+
 test "the figures count each kind of transaction" {
-  expect figures(eventful()).map(((label, figure)) => "{label.trim()}: {figure}") == [
+  workload = one_material().workload
+  shown = column(Figures(eventful(), workload), workload)
+  expect shown.map(((label, figure)) => "{label.trim()}: {figure}") == [
     "time for all jobs: 5.000 ms",
     "mean wait: 5.000 ms",
     "longest wait: 6.000 ms",
@@ -84,12 +85,6 @@ test "the figures count each kind of transaction" {
     "aborted with a leader: 1",
     "aborted in a cascade: 3",
   ]
-}
-
-fn one_material() -> Setup {
-  conditions = Conditions { hop: 1ms, replication: 1ms }
-  workload = Workload { stock: [10], jobs: [] }
-  Setup { seed: 1, shards: 1, replicas: 1, conditions, workload }
 }
 
 test "the counts add up only the committed changes" {
