@@ -433,8 +433,8 @@ fn Leader.commit(edit self, id: TxnId, edit out: Effects) {
   @reply_if_decided(id, edit out)
 }
 
-// Turns away a transaction whose lock was lost. Nobody is told until that's durable, because this
-// leader may have been replaced by one that has prepared it.
+// Turns away a transaction that has lost its lock, or whose readings are stale. Nobody is told
+// until that's durable, because this leader may have been replaced by one that has prepared it.
 fn Leader.refuse(edit self, id: TxnId, shards: [Shard], edit out: Effects) {
   proved require @is_new(id)
 

@@ -11,8 +11,11 @@ import ./transactions { Outcome, Part, Reading, Shard, TxnId }
 pub type ToShard =
   | lock(Lock)
   | prepare(Frozen<Part>, granted_in: Term)
-  | release(TxnId)  // The crew has no use for this grant.
-  | give_up(TxnId)  // Nor for any lock that it has asked for, though the request is still to come.
+  // The crew was granted a lock for a transaction that's already over, and hands it back.
+  | release(TxnId)
+  // The transaction's job was given up. The leader frees its lock or its place in line, and ignores
+  // any request for a lock that this message has overtaken.
+  | give_up(TxnId)
   | yes(TxnId, voter: Shard)
   | decided(TxnId, Outcome)
 
@@ -35,6 +38,9 @@ pub type Event =
   | committed(TxnId)
   | aborted(TxnId, Cause)
   | elected(Term)
-  | inherited_refusal(TxnId)  // It learned as it took over that an earlier leader's is durable.
+  // As it took over, it found that an earlier leader's refusal of this transaction is durable. So
+  // the transaction has aborted, though that leader may never have said so.
+  | inherited_refusal(TxnId)
 
+// Why a leader aborted a transaction. Every refusal is `lock_lost`, even one for stale readings.
 pub type Cause = lock_lost | leaned_on(TxnId) | other_shard

@@ -72,30 +72,43 @@ pub fn Replica.is_at_rest_with(self, leader: Replica) -> Bool {
   not is_busy and @raft.term == leader.raft.term and @applied == leader.raft.log.size
 }
 
-// Logs the leader's records, and applies what has become durable. Each can lead to more of the
-// other, since a lone replica's records are durable at once.
+// Brings the log, the ledger and the leader into line with each other, and returns all that the
+// step has to send. A leader that has lost its place goes first, so that it hears of no more
+// records. A new one comes last, since it starts from a ledger that holds the whole log.
 fn Replica.finish_step(edit self, take effects: Effects) -> Output {
   if not @raft.is_serving() { @leader = none }
 
   first_applied = @applied
+  @log_and_apply(edit effects)
+  if @raft.is_serving() and @leader is none { @take_over(first_applied, edit effects) }
+  Output { messages: effects.messages, replication: @raft.take_messages(), events: effects.events }
+}
+
+// Logs the leader's records, and applies what has become durable. Each can lead to more of the
+// other, since a lone replica's records are durable at once.
+fn Replica.log_and_apply(edit self, edit effects: Effects) {
   loop {
     for record in take replace(edit effects.records, []) { @raft.propose(record) }
     if @applied == @raft.durable { break }
     if @raft.log[@applied].record is some(record) { @apply(record, edit effects) }
     @applied += 1
   }
+}
 
-  if @raft.is_serving() and @leader is none {
-    @leader = Leader(@shard, @raft.term, @mode, @ledger)
-    effects.events.push(:elected(@raft.term))
+// Starts to lead. The entries from `first_applied` on were found to be durable in this same step.
+fn Replica.take_over(edit self, first_applied: Size, edit effects: Effects) {
+  @leader = Leader(@shard, @raft.term, @mode, @ledger)
+  effects.events.push(:elected(@raft.term))
+  effects.events.append(inherited_refusals(@raft.log[first_applied..@applied]))
+}
 
-    // The leader that logged one of these may have failed before it could announce it.
-    for entry in @raft.log[first_applied..@applied] {
-      if entry.record is some(:refuse(id)) { effects.events.push(:inherited_refusal(id)) }
-    }
-  }
-
-  Output { messages: effects.messages, replication: @raft.take_messages(), events: effects.events }
+// The leader that logged a refusal may have failed before it could announce the abort, so its
+// successor reports each one that it finds.
+fn inherited_refusals(entries: [raft.Entry<Record>]) -> List<Event> {
+  entries.filter_map(entry => {
+    some(:refuse(id)) = entry.record else return none
+    Event.inherited_refusal(id)
+  })
 }
 
 // Whether the record can come next. A leader is proved to keep to this in its own ledger, but the
