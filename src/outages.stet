@@ -28,11 +28,12 @@ pub fn Outages.end(edit self, node: Node) { _ = @failed.swap_remove(node) }
 // Hears what a replica did in one step, and returns the failure that's now to strike it, if any.
 // It has to hear of every step, since that's how it knows who leads.
 pub fn Outages.follow_step(edit self, node: Node, events: [Event], history: History) -> Failure? {
+  if events.is_empty() { return none }  // Most steps have none.
   for event in events {
     if event is :elected(term) { @note_elected(node, term) }
   }
 
-  if events.is_empty() or not @is_working_leader(node) { return none }
+  if not @is_working_leader(node) { return none }
   @schedule.take_triggered(node.shard, events, history.jobs_finished(), id => history.job_of(id))
 }
 
