@@ -32,10 +32,8 @@ None.
   crew then lets go of it.
 
 ### Failures
-- Only leaders fail. Crews never do, and a replica's disk is never lost.
 - A failing leader either crashes, and loses some of the messages that it had just sent, or is cut
-  off from its replicas while crews can still reach it. It's back within 30 ticks, where a tick is a
-  little over the slowest round trip.
+  off from its replicas while crews can still reach it. It's back within 30 ticks.
 - Drawn failures fall due evenly over the jobs' final answers, skips included. The two runs follow one
   plan, but it may hit different shards. `--fail-at abort` and `--fail-at election` need an earlier
   failure, so every other failure is then at `prepare`.
@@ -63,8 +61,6 @@ None.
 - An abort counts as "in a cascade" if the transaction read from an aborted one, even if it also lost
   its leader. Any other counts as "with a leader", even if it was lost messages that unseated the
   leader, unless it came after its job was given up.
-- The time saved is measured against the same jobs and the same plan of failures. The report's
-  details are the leaning run's.
 - The warning about different work goes by the runs' totals of jobs given up or skipped, whichever
   jobs those were. The one about different numbers of failures comes after it, and counts only those
   before a run's last answer, while the table counts later ones too.
@@ -81,6 +77,3 @@ None.
 - It's UTF-8. Its lines may be indented, comments too, and spaces around a comma or a colon don't
   matter. A `#` later in a line starts no comment. A starting count has no sign.
 - Names are case-sensitive. A material, a job and a crew may share one, and no word is reserved.
-
-### Options
-- `--hop` and `--replication` are from 1us to 1m, so that the simulated clock doesn't run out.
